@@ -1,0 +1,58 @@
+// The signal plan: each movement's times, and the table of conflicts. A movement is known by its
+// position in the plan.
+import ./seconds { Interval, Seconds }
+
+pub type Kind = approach | crossing
+
+pub data Timing {
+  kind: Kind,
+  red_yellow: Interval,
+  min_green: Interval,  // Steady green. The flashing comes on top.
+  max_green: Interval,  // The longest that steady green goes on while another stage is waiting.
+  flashing: Interval,
+  yellow: Interval,
+}
+
+// `clearances` holds a pair `(ending, starting)` if those movements conflict. Its value is the time
+// from the end of the one's green to the start of the other's, so it includes the yellow.
+pub data Plan { timings: List<Timing>, clearances: Map<(Size, Size), Interval> }
+  where every pair, clearance in clearances {
+    pair.0 < timings.size
+      and pair.1 < timings.size
+      and pair.0 != pair.1
+      and clearances.has((pair.1, pair.0))
+      and clearance >= timings[pair.0].yellow
+  }
+
+pub fn Plan.size(self) -> Size { @timings.size }
+
+pub fn Plan.conflicts(self, a: Size, b: Size) -> Bool { @clearances.has((a, b)) }
+
+// Returns how soon after this movement's green a conflicting one may begin, or none if nothing
+// conflicts with it.
+pub fn Plan.shortest_clearance(self, ending: Size) -> Seconds? {
+  @clearances.filter_map((pair, clearance) => if pair.0 == ending { clearance } else { none }).min()
+}
+
+// Groups the movements into stages, which take turns, and returns each movement's stage. A movement
+// joins the first stage in which it conflicts with nothing.
+pub fn Plan.stages(self) -> List<Size> {
+  claim result.size == @timings.size
+  claim every a in 0..result.size {
+    every b in 0..a {
+      if @conflicts(a, b) { result[a] != result[b] }
+    }
+  }
+
+  var stages = List<Size>()
+  for movement in 0..@timings.size {
+    var stage: Size = 0
+    while any other in 0..movement { stages[other] == stage and @conflicts(movement, other) } {
+      stage += 1
+    }
+
+    stages.push(stage)
+  }
+
+  stages
+}

@@ -1,0 +1,41 @@
+// Plans that the tests of several modules share.
+import ./plan { Plan, Timing }
+import ./seconds { Interval }
+
+pub const east = 0
+pub const west = 1
+pub const north = 2
+pub const walk = 3
+
+pub const road = Timing {
+  kind: :approach,
+  red_yellow: 2,
+  min_green: 5,
+  max_green: 20,
+  flashing: 4,
+  yellow: 3,
+}
+
+pub const footpath = Timing {
+  kind: :crossing,
+  red_yellow: 0,
+  min_green: 6,
+  max_green: 6,
+  flashing: 4,
+  yellow: 0,
+}
+
+// A main road that runs east and west, a side road, and a crossing over the main road.
+pub fn t_junction() -> Plan {
+  clearances: List<((Size, Size), Interval)> = [
+    ((east, north), 6),
+    ((north, east), 5),
+    ((west, north), 7),
+    ((north, west), 5),
+    ((east, walk), 5),
+    ((walk, east), 9),
+    ((west, walk), 8),
+    ((walk, west), 9),
+  ]
+  Plan { timings: [road, road, road, footpath], clearances: Map.of_pairs(clearances) }
+}
