@@ -1,0 +1,202 @@
+// The controller, which decides from its detectors when each green ends and whose turn is next. It
+// never sees a vehicle, and it can change the lamps only through the interlock in signals.stet.
+import ./plan { Plan, Timing }
+import ./seconds { Interval, Seconds }
+import ./signals { Reason, Signals }
+
+// A queue is taken to have gone once the loop at the stop line has been empty for this long.
+const queue_gap: Seconds = 2
+
+// What one movement's detectors report during one tick.
+pub data Reading {
+  has_pulse: Bool = false,    // A vehicle passed an advance detector, or the button was pressed.
+  is_occupied: Bool = false,  // A vehicle is over the loop at the stop line.
+  has_fault: Bool = false,
+}
+
+// What the controller remembers about one movement.
+data Demand {
+  requested_at: Seconds? = none,
+  is_due: Bool = false,  // Its turn has come, and it's waiting for the junction to clear.
+  extended_until: Seconds = 0,
+  queue_until: Seconds = 0,
+}
+
+pub type Controller {
+  pub readonly signals: Signals,
+  demands: List<Demand>,
+  extension: Interval,
+  stages: List<Size>,
+  stage: Size = 0,
+}
+  claim @demands.size == @signals.plan.timings.size and @stages.size == @demands.size
+
+pub fn Controller.new(plan: Plan, extension: Interval) -> Controller {
+  demands = List.filled(plan.size(), Demand {})
+  Controller { signals: Signals.new(plan), demands, extension, stages: plan.stages() }
+}
+
+pub fn Controller.is_requested(self, movement: Size) -> Bool {
+  @demands[movement].requested_at is not none
+}
+
+// Takes one tick's readings, one for each movement, and moves on to the next tick.
+pub fn Controller.step(edit self, readings: [Reading]) {
+  require readings.size == @demands.size
+
+  // A movement with a failed detector always has a green or a request for one.
+  claim every movement, reading in readings {
+    if reading.has_fault { @is_requested(movement) or @signals.is_open(movement) }
+  }
+
+  // A request is only ever cleared by a green.
+  claim every movement in 0..readings.size {
+    if (old self).is_requested(movement) { @is_requested(movement) or @signals.is_open(movement) }
+  }
+
+  @extend_greens(readings)
+  @end_greens(readings)
+  @take_requests(readings)
+  @give_turns()
+  @start_greens()
+  @signals.advance()
+}
+
+// Stops the run, and returns its record.
+pub fn Controller.finish(take self) -> Signals {
+  claim every green in result.greens { green.ending is not none }
+
+  var signals = take @signals
+  signals.end_all()
+  signals
+}
+
+fn Controller.extend_greens(edit self, readings: [Reading]) {
+  now = @signals.now
+  for movement, reading in readings {
+    edit demand = @demands[movement]
+    if reading.has_pulse { demand.extended_until = now + @extension }
+
+    // The loop holds the green only for the queue. After one gap, it's ignored until the next
+    // green.
+    if reading.is_occupied and now < demand.queue_until { demand.queue_until = now + queue_gap }
+  }
+}
+
+// Why a green wants to go on.
+type Hold = minimum | traffic | fault
+
+fn Controller.hold(self, movement: Size, reading: Reading) -> Hold? {
+  green = try @signals.latest_green(movement)
+  timing = @signals.plan.timings[movement]
+  demand = @demands[movement]
+  now = @signals.now
+  if green.ending is not none { return none }
+  if now < green.start + timing.min_green { return :minimum }
+  if timing.kind == :crossing { return none }
+  if reading.has_fault { return :fault }
+  if now < max(demand.extended_until, demand.queue_until) { :traffic } else { none }
+}
+
+// How long a green has kept another stage waiting.
+type Rival = nobody | waiting | waited_for_maximum
+
+// The rule for an approach's green. A stage's greens wait for a gap on all of them at once, since
+// the next stage couldn't start any sooner.
+table ending_reason(hold: Hold?, rival: Rival, is_stage_held: Bool) -> Reason? {
+  some(:minimum) | _                   | _     => none
+  _              | :nobody             | _     => none
+  some(:fault)   | :waited_for_maximum | _     => :detector_fault
+  some(:traffic) | :waited_for_maximum | _     => :max_green
+  none           | :waited_for_maximum | _     => :gap
+  none           | :waiting            | false => :gap
+  _              | :waiting            | _     => none
+}
+
+fn Controller.end_greens(edit self, readings: [Reading]) {
+  rival_since = @oldest_rival_request()
+  is_stage_held = any movement, reading in readings { @hold(movement, reading) is not none }
+  for movement, reading in readings {
+    green = @signals.latest_green(movement) else continue
+    if green.ending is not none { continue }
+
+    timing = @signals.plan.timings[movement]
+    hold = @hold(movement, reading)
+    reason: Reason? = match timing.kind {
+      :crossing => if hold is none { :walk_time } else { none }
+      :approach => {
+        ending_reason(hold, rival(timing, green.start, rival_since, @signals.now), is_stage_held)
+      }
+    }
+
+    if reason is some(why) { @signals.end(movement, why) }
+  }
+}
+
+// The maximum is counted from the rival's request. If it were counted from the start of the green,
+// a long quiet green would end the moment that someone asked, whoever was approaching.
+fn rival(timing: Timing, start: Seconds, requested_at: Seconds?, now: Seconds) -> Rival {
+  since = requested_at else return :nobody
+  if now >= max(start, since) + timing.max_green { :waited_for_maximum } else { :waiting }
+}
+
+fn Controller.oldest_rival_request(self) -> Seconds? {
+  var oldest: Seconds? = none
+  for movement, demand in @demands {
+    if @stages[movement] != @stage and demand.requested_at is some(at) {
+      oldest = min(at, oldest else at)
+    }
+  }
+
+  oldest
+}
+
+fn Controller.take_requests(edit self, readings: [Reading]) {
+  for movement, reading in readings {
+    if @signals.is_open(movement) or @is_requested(movement) { continue }
+
+    // A vehicle that's on the loop before red is only driving over it.
+    is_waiting = reading.is_occupied and @signals.aspect(movement) == :red
+    if reading.has_fault or reading.has_pulse or is_waiting {
+      @demands[movement].requested_at = @signals.now
+    }
+  }
+}
+
+fn Controller.give_turns(edit self) {
+  is_unopposed = @oldest_rival_request() is none
+  if not is_unopposed {
+    if any movement, demand in @demands { demand.is_due or @signals.is_open(movement) } { return }
+    @stage = @next_stage()
+  }
+
+  // When a stage gets its turn, all of its approaches go, but a crossing goes only if it was asked
+  // for. Later requests in that stage are served at once only while nobody else is waiting.
+  for movement, timing in @signals.plan.timings {
+    if @stages[movement] != @stage { continue }
+    edit demand = @demands[movement]
+    if demand.requested_at is not none or (not is_unopposed and timing.kind == :approach) {
+      demand.is_due = true
+    }
+  }
+}
+
+// Returns the first stage after this one, going round, that has a request.
+fn Controller.next_stage(self) -> Size {
+  var requested = List<Size>()
+  for movement, demand in @demands {
+    if demand.requested_at is not none { requested.push(@stages[movement]) }
+  }
+
+  requested.min_by(stage => (stage <= @stage, stage)) else panic("another stage is waiting")
+}
+
+fn Controller.start_greens(edit self) {
+  for movement in 0..@demands.size {
+    if @demands[movement].is_due and @signals.try_start(movement) {
+      start = @signals.now + @signals.plan.timings[movement].red_yellow
+      edit demand = @demands[movement]
+      demand = Demand { extended_until: demand.extended_until, queue_until: start + queue_gap }
+    }
+  }
+}

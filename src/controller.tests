@@ -1,0 +1,118 @@
+import ./sample_plans { east, north, t_junction, walk, west }
+
+const pulse = Reading { has_pulse: true }
+const occupied = Reading { is_occupied: true }
+const fault = Reading { has_fault: true }
+
+// A movement's detectors give this reading from one moment to another, including both.
+data Spell { movement: Size, reading: Reading, from: Seconds, to: Seconds }
+
+fn pulse_at(movement: Size, at: Seconds) -> Spell {
+  Spell { movement, reading: pulse, from: at, to: at }
+}
+
+// Runs the T junction with an extension of 3 s, and describes its greens. Each ends 4 s after the
+// decision, since it flashes first.
+fn greens(spells: [Spell], until: Seconds) -> List<Text> {
+  var controller = Controller.new(t_junction(), 3)
+  while controller.signals.now < until {
+    var readings = [Reading {}; 4]
+    for spell in spells {
+      if spell.from <= controller.signals.now <= spell.to {
+        readings[spell.movement] = spell.reading
+      }
+    }
+
+    controller.step(readings)
+  }
+
+  controller.finish().greens.map(green => {
+    ending = green.ending else panic("a finished run has no open green")
+    "{["east", "west", "north", "walk"][green.movement]} {green.start}-{ending.at} {ending.reason}"
+  })
+}
+
+test "nothing turns green until someone asks" { expect greens([], 60).is_empty() }
+
+test "a green rests while nobody else is waiting" {
+  expect greens([pulse_at(east, 0)], 200) == ["east 2.0-204.0 end_of_run"]
+}
+
+test "a green with no traffic gets its minimum" {
+  expect greens([pulse_at(east, 0), pulse_at(north, 1)], 30)
+    == ["east 2.0-11.0 gap", "north 17.0-34.0 end_of_run"]
+}
+
+test "each pulse extends the green, and one that comes too late is a request" {
+  spells = [pulse_at(east, 0), pulse_at(north, 1), pulse_at(east, 6), pulse_at(east, 9)]
+  expect greens(spells, 30) == ["east 2.0-16.0 gap", "north 22.0-34.0 end_of_run"]
+  expect greens(spells + [pulse_at(east, 12.1)], 50) == [
+    "east 2.0-16.0 gap",
+    "north 22.0-31.0 gap",
+    "east 36.0-54.0 end_of_run",
+    "west 36.0-54.0 end_of_run",
+  ]
+}
+
+test "the maximum is counted from the rival's request" {
+  stream = Spell { movement: east, reading: pulse, from: 0, to: 200 }
+  expect greens([stream, pulse_at(north, 100)], 130)[0] == "east 2.0-124.0 max_green"
+}
+
+test "a stage's greens wait for each other's gap, and each has its own reason" {
+  start = [pulse_at(east, 0), pulse_at(west, 0), pulse_at(north, 1)]
+  expect greens(start + [pulse_at(west, 6)], 14) == ["east 2.0-13.0 gap", "west 2.0-13.0 gap"]
+  expect greens(start + [Spell { movement: west, reading: pulse, from: 0, to: 60 }], 23)
+    == ["east 2.0-26.0 gap", "west 2.0-26.0 max_green"]
+}
+
+test "the loop at the stop line asks for green, and holds it only until the queue has gone" {
+  queue = Spell { movement: east, reading: occupied, from: 0, to: 10 }
+  expect greens([queue, pulse_at(north, 1)], 14) == ["east 2.0-16.0 gap"]
+
+  latecomer = Spell { movement: east, reading: occupied, from: 15, to: 22 }
+  expect greens([queue, latecomer, pulse_at(north, 16)], 60)
+    == ["east 2.0-20.1 gap", "north 26.1-64.0 end_of_run"]
+}
+
+test "a crossing gets its fixed time, and only when it's asked for" {
+  expect greens([pulse_at(east, 0), pulse_at(walk, 1)], 40)
+    == ["east 2.0-11.0 gap", "north 17.0-44.0 end_of_run", "walk 16.0-26.0 walk_time"]
+}
+
+test "a failed detector brings its approach back every cycle, for its maximum" {
+  broken = Spell { movement: north, reading: fault, from: 0, to: 200 }
+  stream = Spell { movement: east, reading: occupied, from: 0, to: 200 }
+  expect greens([broken, stream], 130).filter(green => green.starts_with("north")) == [
+    "north 2.0-26.0 detector_fault",
+    "north 62.0-86.0 detector_fault",
+    "north 122.0-134.0 end_of_run",
+  ]
+}
+
+type Tenths = Int where 1 <= it <= 300
+data Period { readings: [Reading; 4], length: Tenths }
+
+// A stage's turn is at most 4 s of the last one's flashing, 9 s of clearance and 20 s of green, and
+// a request may have just missed its own stage's turn. This is worked out from the plan alone.
+const longest_wait: Seconds = 2 * 33 + 4 + 9
+
+test "whatever the detectors say, everyone who asks gets a green in time" (periods: List<Period>) {
+  var controller = Controller.new(t_junction(), 3), asked_at: [Seconds?; 4] = [none; 4]
+  quiet = Period { readings: [Reading {}; 4], length: 300 }
+  for period in periods + [quiet, quiet, quiet] {
+    for _ in 0..period.length {
+      controller.step(period.readings)
+      now = controller.signals.now
+      for movement, reading in period.readings {
+        if controller.signals.aspect(movement) is :red_yellow | :green {
+          asked_at[movement] = none
+        } else if asked_at[movement] is some(at) {
+          expect now - at <= longest_wait
+        } else if reading.has_pulse or reading.has_fault {
+          asked_at[movement] = now
+        }
+      }
+    }
+  }
+}
