@@ -8,3 +8,6 @@ pub type Interval = Seconds where 0 <= it <= 3600
 
 // The simulation and the controller both move on by this much at each step.
 pub const tick: Seconds = 0.1
+
+// Vehicles move in floating point.
+pub fn to_float(time: Seconds) -> F64 { F64(time.units) / 10.0 }

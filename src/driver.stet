@@ -1,0 +1,67 @@
+// What one driver can do, and so whether a yellow light traps them. Distances are in meters, times
+// in seconds and speeds in meters a second.
+import random
+
+pub const vehicle_length = 5.0
+pub const acceleration = 2.0
+
+pub data Driver {
+  cruising_speed: F64,
+  reaction: F64,
+  braking: F64,          // The hardest that they find comfortable.
+  heeds_flashing: Bool,  // They stop at a flashing green that they won't reach before yellow.
+}
+
+pub data Spread { low: F64, high: F64 }
+
+// The drivers who use an approach.
+pub data Population { speed: Spread, reaction: Spread, braking: Spread, heeding_share: F64 }
+
+// The mean of two draws favors the middle, and unlike a normal distribution has no absurd tails.
+fn Spread.draw(self, edit rng: random.Rng) -> F64 {
+  @low + (@high - @low) * (rng.float() + rng.float()) / 2.0
+}
+
+pub fn Population.draw(self, edit rng: random.Rng) -> Driver {
+  Driver {
+    cruising_speed: @speed.draw(edit rng),
+    reaction: @reaction.draw(edit rng),
+    braking: @braking.draw(edit rng),
+    heeds_flashing: rng.chance(@heeding_share),
+  }
+}
+
+pub fn Driver.can_stop(self, distance: F64, speed: F64) -> Bool {
+  speed * @reaction + speed * speed / (2.0 * @braking) <= distance
+}
+
+// Returns how far they get in this time, if they speed up to their cruising speed and no further.
+pub fn Driver.reach(self, speed: F64, time: F64) -> F64 {
+  speeding_up = min(time, (@cruising_speed - speed) / acceleration)
+  speed * time + acceleration * speeding_up * (time - speeding_up / 2.0)
+}
+
+// What a driver has to beat, counted from the start of yellow.
+pub data Deadlines {
+  yellow: F64,
+  clearance: F64?,  // When a conflicting green may begin. It's none if nothing conflicts.
+  junction_width: F64,
+}
+
+pub fn Driver.can_clear(self, distance: F64, speed: F64, deadlines: Deadlines) -> Bool {
+  if @reach(speed, deadlines.yellow) < distance { return false }
+  clearance = deadlines.clearance else return true
+  @reach(speed, clearance) >= distance + deadlines.junction_width + vehicle_length
+}
+
+// Says whether a yellow light that begins now leaves them with no good choice.
+pub fn Driver.is_trapped(self, distance: F64, speed: F64, deadlines: Deadlines) -> Bool {
+  not @can_stop(distance, speed) and not @can_clear(distance, speed, deadlines)
+}
+
+// Returns the highest speed from which they could still stop comfortably, if what's `room` ahead of
+// them began to brake. This is Krauss's car-following rule.
+pub fn Driver.safe_speed(self, room: F64, speed_ahead: F64) -> F64 {
+  lag = @braking * @reaction
+  (lag * lag + speed_ahead * speed_ahead + 2.0 * @braking * room).sqrt() - lag
+}

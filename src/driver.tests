@@ -1,0 +1,54 @@
+// At 20 m/s, this driver needs 20 m to react and 80 m to brake.
+const steady = Driver { cruising_speed: 20.0, reaction: 1.0, braking: 2.5, heeds_flashing: false }
+const usual = Deadlines { yellow: 4.0, clearance: 7.0, junction_width: 20.0 }
+
+test "the trap lies between reaching the line on yellow and stopping comfortably" {
+  expect not steady.is_trapped(each(0.0, 79.9, 80.0, 100.0, 100.1, 400.0), 20.0, usual)
+  expect steady.is_trapped(each(80.1, 90.0, 99.9), 20.0, usual)
+}
+
+test "a junction that's too wide for its clearance time lengthens the trap" {
+  // 7 s covers 140 m, of which the junction takes 75 m and the vehicle 5 m.
+  wide = Deadlines { ..usual, junction_width: 75.0 }
+  expect not steady.is_trapped(60.0, 20.0, wide)
+  expect steady.is_trapped(60.1, 20.0, wide)
+  expect not steady.is_trapped(60.1, 20.0, Deadlines { ..wide, clearance: none })
+}
+
+test "a long enough yellow traps nobody" {
+  expect not steady.is_trapped(F64(each(0..200)), 20.0, Deadlines { ..usual, yellow: 5.0 })
+}
+
+test "someone who's pulling away from a queue isn't trapped" {
+  expect not steady.is_trapped(each(0.0, 0.5, 3.0), each(0.0, 1.0, 4.0), usual)
+}
+
+test "reach allows for speeding up, as far as the cruising speed" {
+  expect steady.reach(0.0, 3.0) == 9.0
+  expect steady.reach(16.0, 5.0) == 36.0 + 60.0
+  expect steady.reach(20.0, 5.0) == 100.0
+}
+
+test "the safe speed is the one that can just stop" {
+  expect steady.safe_speed(100.0, 0.0) == 20.0
+  expect steady.safe_speed(0.0, 0.0) == 0.0
+  expect steady.safe_speed(20.0, 20.0) == 20.0  // One reaction time behind.
+}
+
+test "drivers vary across the whole of their spreads, and no further" {
+  population = Population {
+    speed: Spread { low: 10.0, high: 20.0 },
+    reaction: Spread { low: 0.5, high: 1.5 },
+    braking: Spread { low: 3.0, high: 3.0 },
+    heeding_share: 0.25,
+  }
+
+  var rng = random.new(1), drivers = List<Driver>()
+  for _ in 0..4000 { drivers.push(population.draw(edit rng)) }
+
+  expect drivers.all(d => 10.0 <= d.cruising_speed <= 20.0 and 0.5 <= d.reaction <= 1.5)
+  expect drivers.all(d => d.braking == 3.0)
+  expect drivers.any(d => d.reaction < 0.6) and drivers.any(d => d.reaction > 1.4)
+  expect 1900 < drivers.count(d => d.cruising_speed < 15.0) < 2100
+  expect 900 < drivers.count(d => d.heeds_flashing) < 1100
+}
