@@ -5,6 +5,10 @@ import random
 pub const vehicle_length = 5.0
 pub const acceleration = 2.0
 
+// Drivers follow this much further behind than their reaction time. That makes a queue leave at
+// about 2,000 vehicles an hour, as real ones do.
+const following_margin = 0.5
+
 pub data Driver {
   cruising_speed: F64,
   reaction: F64,
@@ -59,9 +63,17 @@ pub fn Driver.is_trapped(self, distance: F64, speed: F64, deadlines: Deadlines) 
   not @can_stop(distance, speed) and not @can_clear(distance, speed, deadlines)
 }
 
-// Returns the highest speed from which they could still stop comfortably, if what's `room` ahead of
-// them began to brake. This is Krauss's car-following rule.
-pub fn Driver.safe_speed(self, room: F64, speed_ahead: F64) -> F64 {
-  lag = @braking * @reaction
-  (lag * lag + speed_ahead * speed_ahead + 2.0 * @braking * room).sqrt() - lag
+// Returns the highest speed from which they can stop comfortably in this distance.
+pub fn Driver.stopping_speed(self, distance: F64) -> F64 { @safe_speed(distance, 0.0, @reaction) }
+
+// Returns the highest speed at which they'll follow a vehicle that leaves them this much room.
+pub fn Driver.following_speed(self, room: F64, speed_ahead: F64) -> F64 {
+  @safe_speed(room, speed_ahead, @reaction + following_margin)
+}
+
+// This is Krauss's car-following rule: they could still stop, after this lag, if what's ahead of
+// them began to brake.
+fn Driver.safe_speed(self, room: F64, speed_ahead: F64, lag: F64) -> F64 {
+  slack = @braking * lag
+  (slack * slack + speed_ahead * speed_ahead + 2.0 * @braking * room).sqrt() - slack
 }

@@ -29,10 +29,10 @@ test "reach allows for speeding up, as far as the cruising speed" {
   expect steady.reach(20.0, 5.0) == 100.0
 }
 
-test "the safe speed is the one that can just stop" {
-  expect steady.safe_speed(100.0, 0.0) == 20.0
-  expect steady.safe_speed(0.0, 0.0) == 0.0
-  expect steady.safe_speed(20.0, 20.0) == 20.0  // One reaction time behind.
+test "a safe speed leaves just enough room" {
+  expect steady.stopping_speed(100.0) == 20.0
+  expect steady.stopping_speed(0.0) == 0.0
+  expect steady.following_speed(30.0, 20.0) == 20.0  // That's 1.5 s behind.
 }
 
 test "drivers vary across the whole of their spreads, and no further" {

@@ -1,0 +1,163 @@
+// One approach, as a single lane of vehicles that follow each other over its detectors.
+import random
+import ./controller { Reading }
+import ./driver { Deadlines, Driver, Population, acceleration, vehicle_length }
+import ./seconds { Seconds, tick, to_float }
+import ./signals { Aspect }
+
+const step_time = to_float(tick)
+const queue_spacing = vehicle_length + 2.0
+const loop_length = 8.0
+
+// Vehicles are followed this far past the stop line, so that their delay includes speeding up
+// again.
+const run_out = 150.0
+
+// Anything slower is a standstill. Without it, a vehicle would creep toward the line forever.
+const crawl = 0.05
+
+pub data Road {
+  length: F64,  // How far before the stop line vehicles appear. Anyone can stop in this.
+  per_hour: F64,
+  drivers: Population,
+  flashing: F64,
+  deadlines: Deadlines,
+}
+
+data Vehicle {
+  driver: Driver,
+  distance: F64,  // From its front to the stop line. It's negative once it's past.
+  speed: F64,
+  is_stopping: Bool = false,
+}
+
+pub type Lane {
+  road: Road,
+  detectors: List<F64>,
+  // Arrivals and drivers are drawn apart, so that the signals can't change who comes, or when.
+  arrival_rng: random.Rng,
+  driver_rng: random.Rng,
+  next_driver: Driver,
+  aspect: Aspect = :red,
+  aspect_since: Seconds = 0,
+  vehicles: Deque<Vehicle> = Deque(),  // The front one is first.
+  backlog: Size = 0,  // Vehicles that have arrived, and found no room on the road yet.
+  pub readonly arrived: Size = 0,
+  pub readonly departed: Size = 0,
+  pub readonly delay: F64 = 0.0,  // The time that all of them have lost so far, backlog included.
+  pub readonly trapped: Map<Seconds, Int> = Map(),  // By the moment when the yellow began.
+}
+  // No vehicle is lost or made up.
+  claim @arrived == @backlog + @vehicles.size + @departed
+
+pub fn Lane.new(road: Road, take detectors: List<F64>, take rng: random.Rng) -> Lane {
+  var driver_rng = random.new(rng.next())
+  next_driver = road.drivers.draw(edit driver_rng)
+  Lane { road, detectors, arrival_rng: rng, driver_rng, next_driver }
+}
+
+// Moves everyone on by one tick under this aspect, and returns what the detectors saw.
+pub fn Lane.step(edit self, aspect: Aspect, now: Seconds) -> Reading {
+  if aspect != @aspect {
+    @aspect = aspect
+    @aspect_since = now
+    if aspect == :yellow { @trapped[now] = @count_trapped() }
+  }
+
+  @admit()
+  reading = @drive(to_float(now - @aspect_since))
+  @release()
+  reading
+}
+
+// Someone who has already chosen to stop, at the flashing green, has no choice left to make.
+fn Lane.count_trapped(self) -> Int {
+  @vehicles.count(vehicle => {
+    vehicle.distance >= 0.0
+      and not vehicle.is_stopping
+      and vehicle.driver.is_trapped(vehicle.distance, vehicle.speed, @road.deadlines)
+  })
+}
+
+fn Lane.admit(edit self) {
+  if @arrival_rng.chance(@road.per_hour / 3600.0 * step_time) {
+    @arrived += 1
+    @backlog += 1
+  }
+
+  if @backlog > 0 and @entry_speed() is some(speed) {
+    @vehicles.push_back(Vehicle { driver: @next_driver, distance: @road.length, speed })
+    @backlog -= 1
+    @next_driver = @road.drivers.draw(edit @driver_rng)
+  }
+
+  @delay += F64(@backlog) * step_time
+}
+
+// Returns none if the next driver can't join at the speed of the traffic yet.
+fn Lane.entry_speed(self) -> F64? {
+  wanted = @next_driver.cruising_speed
+  ahead = @vehicles.last() else return wanted
+  room = @road.length - ahead.distance - queue_spacing
+  if room < 0.0 { return none }
+  safe = @next_driver.following_speed(room, ahead.speed)
+  if safe >= min(wanted, ahead.speed) { min(wanted, safe) } else { none }
+}
+
+fn Lane.drive(edit self, aspect_age: F64) -> Reading {
+  var reading = Reading {}, ahead: Vehicle? = none
+  for at in 0..@vehicles.size {
+    edit vehicle = @vehicles[at]
+    before = vehicle.distance
+    vehicle.watch_signal(@aspect, aspect_age, @road.flashing)
+    vehicle.move(ahead)
+
+    @delay += (1.0 - vehicle.speed / vehicle.driver.cruising_speed) * step_time
+    if @detectors.any(detector => vehicle.distance < detector <= before) {
+      reading.has_pulse = true
+    }
+
+    if -vehicle_length < vehicle.distance < loop_length { reading.is_occupied = true }
+    ahead = vehicle
+  }
+
+  reading
+}
+
+fn Lane.release(edit self) {
+  while @vehicles.first() is some(vehicle) and vehicle.distance < -run_out {
+    _ = @vehicles.pop_front()
+    @departed += 1
+  }
+}
+
+// A driver stops if the signal calls for it and they can do so comfortably. Otherwise they drive
+// on.
+fn Vehicle.watch_signal(edit self, aspect: Aspect, aspect_age: F64, flashing: F64) {
+  wants_to_stop = match aspect {
+    :green => false
+    :flashing_green => {
+      @driver.heeds_flashing and @driver.reach(@speed, flashing - aspect_age) < @distance
+    }
+    :yellow | :red | :red_yellow => true
+  }
+
+  if wants_to_stop {
+    if @driver.can_stop(@distance, @speed) { @is_stopping = true }
+  } else if aspect_age >= @driver.reaction {
+    @is_stopping = false
+  }
+}
+
+// The vehicle ahead has already moved.
+fn Vehicle.move(edit self, ahead: Vehicle?) {
+  var speed = min(@speed + acceleration * step_time, @driver.cruising_speed)
+  if ahead is some(leader) {
+    room = @distance - leader.distance - queue_spacing
+    speed = min(speed, @driver.following_speed(room, leader.speed))
+  }
+
+  if @is_stopping { speed = min(speed, @driver.stopping_speed(@distance)) }
+  @speed = if speed < crawl { 0.0 } else { speed }
+  @distance -= @speed * step_time
+}

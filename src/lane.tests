@@ -1,0 +1,128 @@
+import ./driver { Spread }
+
+const steady = Driver { cruising_speed: 20.0, reaction: 1.0, braking: 2.5, heeds_flashing: false }
+
+const main_road = Road {
+  length: 400.0,
+  per_hour: 900.0,
+  drivers: Population {
+    speed: Spread { low: 12.0, high: 25.0 },
+    reaction: Spread { low: 0.7, high: 1.5 },
+    braking: Spread { low: 2.5, high: 3.5 },
+    heeding_share: 0.5,
+  },
+  flashing: 4.0,
+  deadlines: Deadlines { yellow: 4.0, clearance: 7.0, junction_width: 20.0 },
+}
+
+// An empty road, apart from one driver who's cruising at this distance.
+fn lone(driver: Driver, distance: F64, detectors: List<F64> = []) -> Lane {
+  var lane = Lane.new(Road { ..main_road, per_hour: 0.0 }, detectors, random.new(1))
+  lane.vehicles.push_back(Vehicle { driver, distance, speed: driver.cruising_speed })
+  lane.arrived = 1
+  lane
+}
+
+fn Lane.show(edit self, aspect: Aspect, from: Seconds, to: Seconds) -> List<Reading> {
+  var readings = List<Reading>(), now = from
+  while now < to {
+    readings.push(@step(aspect, now))
+    now += tick
+  }
+
+  readings
+}
+
+test "a vehicle gives each detector one pulse, and loses no time at a green" {
+  var lane = lone(steady, 201.0, [100.0, 40.0])
+  readings = lane.show(:green, 0, 30)
+  expect readings.count(reading => reading.has_pulse) == 2
+  expect readings[50].has_pulse and readings[80].has_pulse
+  expect readings.find_where(reading => reading.is_occupied) == 96
+  expect readings.count(reading => reading.is_occupied) == 6
+  expect lane.departed == 1 and lane.delay == 0.0
+}
+
+test "a vehicle waits on the loop at a red, and moves off after its driver's reaction time" {
+  var lane = lone(steady, 200.0)
+  expect lane.show(:red, 0, 60).last()?.is_occupied == true
+  _ = lane.show(:green, 60, 61)
+  expect lane.vehicles[0].speed == 0.0 and 0.0 <= lane.vehicles[0].distance < 0.1
+
+  // It would have passed the line after 10 s, and getting back to 20 m/s loses another 5 s.
+  _ = lane.show(:green, 61, 90)
+  expect lane.departed == 1 and (lane.delay - 56.0).abs() < 0.1
+}
+
+// This judges by what the vehicle goes on to do, and not by the formulas.
+test "a driver counts as trapped just when they go on to run the red" {
+  var lane = lone(steady, F64(each(-10..130)) + 0.5)
+  _ = lane.show(:yellow, 0, 4)
+  was_short_of_the_line = lane.vehicles[0].distance > 0.0
+
+  var hardest_braking = 0.0
+  for tenths in 40..300 {
+    before = lane.vehicles.first()?.speed else break
+    _ = lane.step(:red, Seconds.units(tenths))
+    after = lane.vehicles.first()?.speed else break
+    hardest_braking = max(hardest_braking, (before - after) / step_time)
+  }
+
+  ran_the_red = was_short_of_the_line and lane.departed == 1
+  expect lane.trapped.values() == [if ran_the_red { 1 } else { 0 }]
+  expect hardest_braking <= steady.braking
+}
+
+test "heeding the flashing green keeps a driver out of the trap" {
+  heeds_flashing = each(false, true)
+  var lane = lone(Driver { ..steady, heeds_flashing }, 170.0)
+  _ = lane.show(:flashing_green, 0, 4) + lane.show(:yellow, 4, 8) + lane.show(:red, 8, 40)
+  expect lane.trapped.get(4) == if heeds_flashing { 0 } else { 1 }
+  expect lane.departed == if heeds_flashing { 0 } else { 1 }
+}
+
+test "a queue leaves at about one vehicle in two seconds" {
+  var lane = Lane.new(Road { ..main_road, per_hour: 3600.0 }, [], random.new(1))
+  _ = lane.show(:red, 0, 120) + lane.show(:green, 120, 180) + lane.show(:red, 180, 220)
+  expect 27 <= lane.departed <= 40
+}
+
+test "vehicles that can't get onto the road are delayed too" {
+  var lane = Lane.new(Road { ..main_road, per_hour: 3600.0 }, [], random.new(1))
+  _ = lane.show(:red, 0, 300)
+  waiting = lane.arrived
+  delay = lane.delay
+  expect lane.backlog > 200
+
+  _ = lane.step(:red, 300)
+  expect F64(waiting) - 0.001 < (lane.delay - delay) / step_time < F64(lane.arrived) + 0.001
+}
+
+type Tenths = Int where 1 <= it <= 200
+
+test "under any signals, vehicles keep apart and never reverse" (
+  seed: u8,
+  spells: List<(Aspect, Tenths)>,
+) {
+  // These are the widest spreads that a junction's file may give.
+  anyone = Population {
+    speed: Spread { low: 5.0 / 3.6, high: 200.0 / 3.6 },
+    reaction: Spread { low: 0.2, high: 5.0 },
+    braking: Spread { low: 0.5, high: 10.0 },
+    heeding_share: 0.5,
+  }
+
+  road = Road { ..main_road, per_hour: 3600.0, length: 60.0, drivers: anyone }
+  var lane = Lane.new(road, [], random.new(seed)), now: Seconds = 0
+  for (aspect, tenths) in spells {
+    for _ in 0..tenths {
+      _ = lane.step(aspect, now)
+      now += tick
+      for at, vehicle in lane.vehicles {
+        expect 0.0 <= vehicle.speed <= vehicle.driver.cruising_speed
+        expect at == 0 or vehicle.distance - lane.vehicles[at - 1].distance > vehicle_length
+        expect not vehicle.is_stopping or vehicle.distance >= 0.0
+      }
+    }
+  }
+}
