@@ -40,8 +40,8 @@ pub fn Controller.is_requested(self, movement: Size) -> Bool {
   @demands[movement].requested_at is not none
 }
 
-// Takes one tick's readings, one for each movement, and moves on to the next tick.
-pub fn Controller.step(edit self, readings: [Reading]) {
+// Sets the signals for this tick, given each movement's reading from the last.
+pub fn Controller.decide(edit self, readings: [Reading]) {
   require readings.size == @demands.size
 
   // A movement with a failed detector always has a green or a request for one.
@@ -59,8 +59,9 @@ pub fn Controller.step(edit self, readings: [Reading]) {
   @take_requests(readings)
   @give_turns()
   @start_greens()
-  @signals.advance()
 }
+
+pub fn Controller.advance(edit self) { @signals.advance() }
 
 // Stops the run, and returns its record.
 pub fn Controller.finish(take self) -> Signals {

@@ -23,7 +23,8 @@ fn greens(spells: [Spell], until: Seconds) -> List<Text> {
       }
     }
 
-    controller.step(readings)
+    controller.decide(readings)
+    controller.advance()
   }
 
   controller.finish().greens.map(green => {
@@ -102,7 +103,8 @@ test "whatever the detectors say, everyone who asks gets a green in time" (perio
   quiet = Period { readings: [Reading {}; 4], length: 300 }
   for period in periods + [quiet, quiet, quiet] {
     for _ in 0..period.length {
-      controller.step(period.readings)
+      controller.decide(period.readings)
+      controller.advance()
       now = controller.signals.now
       for movement, reading in period.readings {
         if controller.signals.aspect(movement) is :red_yellow | :green {

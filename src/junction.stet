@@ -1,0 +1,18 @@
+// A junction, and the detector placements and extension times that are to be tried on it.
+import ./crossing { Footpath }
+import ./lane { Road }
+import ./plan { Plan }
+import ./seconds { Interval }
+
+pub type Traffic = vehicles(Road) | pedestrians(Footpath)
+pub data Movement { name: Text, traffic: Traffic }
+
+// `detectors` has each movement's advance detectors, in meters before the stop line.
+pub data Placement { name: Text, detectors: List<List<F64>> }
+
+pub data Junction {
+  plan: Plan,
+  movements: List<Movement>,
+  placements: List<Placement>,
+  extensions: List<Interval>,
+} where movements.size == plan.size(), placements.all(each => each.detectors.size == movements.size)
