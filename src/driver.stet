@@ -35,8 +35,17 @@ pub fn Population.draw(self, edit rng: random.Rng) -> Driver {
   }
 }
 
+fn stopping_distance(speed: F64, reaction: F64, braking: F64) -> F64 {
+  speed * reaction + speed * speed / (2.0 * braking)
+}
+
+// Returns a distance in which any of these drivers can stop comfortably.
+pub fn Population.longest_stop(self) -> F64 {
+  stopping_distance(@speed.high, @reaction.high, @braking.low)
+}
+
 pub fn Driver.can_stop(self, distance: F64, speed: F64) -> Bool {
-  speed * @reaction + speed * speed / (2.0 * @braking) <= distance
+  stopping_distance(speed, @reaction, @braking) <= distance
 }
 
 // Returns how far they get in this time, if they speed up to their cruising speed and no further.

@@ -1,0 +1,107 @@
+const example: Str = embed "../examples/bundesstrasse.json"
+
+// Returns the complaint about the example, once a piece of it has been replaced.
+fn complaint(piece: Str, replacement: Str) -> Text {
+  expect example.contains(piece)
+  _ = parse(example.replace(piece, replacement)) catch e { return e.message }
+  "accepted"
+}
+
+fn road_of(junction: Junction, movement: Size) -> Road {
+  :vehicles(road) = junction.movements[movement].traffic else panic("that's an approach")
+  road
+}
+
+test "the example is read as it's written" {
+  junction = parse(example)
+  expect junction.movements.map(movement => movement.name) == ["east", "west", "north", "walk"]
+  expect junction.plan.clearances == Map.of_pairs([
+    ((0, 2), 6),
+    ((0, 3), 7),
+    ((1, 2), 6),
+    ((1, 3), 6),
+    ((2, 0), 6),
+    ((2, 1), 6),
+    ((3, 0), 9),
+    ((3, 1), 9),
+  ])
+  expect junction.plan.timings[2] == Timing {
+    kind: :approach,
+    red_yellow: 2,
+    min_green: 5,
+    max_green: 20,
+    flashing: 4,
+    yellow: 3,
+  }
+
+  expect junction.plan.timings[3]
+    == Timing { kind: :crossing, red_yellow: 0, min_green: 6, max_green: 6, flashing: 4, yellow: 0 }
+  expect junction.placements[2].detectors == [[215.0, 175.0], [215.0, 175.0], [115.0], []]
+  expect junction.extensions == [1.5, 2.5, 4]
+  expect road_of(junction, 2) == Road {
+    length: 400.0,
+    per_hour: 140.0,
+    drivers: Population {
+      speed: Spread { low: 40.0 / 3.6, high: 56.0 / 3.6 },
+      reaction: Spread { low: 0.6, high: 1.6 },
+      braking: Spread { low: 2.4, high: 3.6 },
+      heeding_share: 0.5,
+    },
+    flashing: 4.0,
+    deadlines: Deadlines { yellow: 3.0, clearance: 6.0, junction_width: 16.0 },
+  }
+}
+
+test "crossing requests may come in any order" {
+  junction = parse(example.replace("[90, 600]", "[600, 0.5, 90, 90]"))
+  expect junction.movements[3].traffic
+    == :pedestrians(Footpath { per_hour: 20.0, requests_at: [0.5, 90, 90, 600] })
+}
+
+test "a road is long enough for its detectors, and for its drivers to stop" {
+  expect road_of(parse(example.replace("[110]", "[900]")), 2).length == 950.0
+  expect road_of(parse(example.replace(`"high": 56`, `"high": 180`)), 2).length > 600.0
+}
+
+test "an unsafe table of conflicts is refused" {
+  expect complaint(`"north": {"east": 6, "west": 6}`, `"north": {"east": 6}`)
+    == "clearances: west to north is given, but not north to west"
+  expect complaint(`"walk": 7`, `"walk": 3.9`)
+    == "clearances: east to walk is shorter than its yellow of 4.0 s"
+  expect complaint(`"walk": 7`, `"walk": 4`) == "accepted"
+  expect complaint(`"walk": 7`, `"walk": 7, "east": 7`)
+    == "clearances: east can't conflict with itself"
+  expect complaint(`"walk": 7`, `"wlak": 7`) == "clearances: no movement is named wlak"
+  expect complaint(`"clearances": {`, `"clearances": {"south": {},`)
+    == "clearances: no movement is named south"
+}
+
+test "a clearance is never rounded, or replaced by a second one" {
+  expect complaint(`"walk": 7`, `"walk": 7.04`)
+    == "clearances.east.walk: must have at most 1 digits after the point"
+  expect complaint(`"walk": 7`, `"walk": 7, "walk": 5`) == "clearances.east.walk: appears twice"
+}
+
+test "other mistakes are refused, and the message says where" {
+  expect complaint(`"name": "west"`, `"name": "east"`) == "two movements are named east"
+  expect complaint(`"north": [25]`, `"walk": [25]`) == "placements: near: no approach is named walk"
+  expect complaint("[1.5, 2.5, 4]", "[]") == "extensions: there has to be at least one"
+  expect complaint("[1.5, 2.5, 4]", "[4, 4.0]") == "extensions: 4.0 is there twice"
+  expect complaint(`"min_green": 5`, `"min_green": 21`)
+    == "approaches[2]: min_green can't be above max_green"
+  expect complaint(`"yellow": 3`, `"yellow": 0`) == "approaches[2].yellow: must be 0.1 to 3600"
+  expect complaint(`"low": 40`, `"low": 0`) == "approaches[2].speed_kmh: must be within 5 to 200"
+  expect complaint(`"low": 40`, `"low": 57`) == "approaches[2].speed_kmh: low can't be above high"
+  expect complaint(`"per_hour": 140`, `"per_hour": "NaN"`)
+    == "approaches[2].per_hour: must be 0 to 3600"
+  expect complaint("[25]", "[-25]") == "placements.near.north[0]: must be 0 to 2000"
+  expect complaint(`"crossings"`, `"crosings"`)
+    == "crosings: line 16: crosings isn't allowed here. Did you mean crossings?"
+}
+
+test "a damaged file is read or refused, and never panics" (position: u16, new_byte: u8?) {
+  var source = copy example.bytes
+  at = Int(position) % source.size
+  if new_byte is some(byte) { source[at] = byte } else { source.truncate(at) }
+  _ = parse(source) catch _ { return }
+}
