@@ -2,6 +2,8 @@
 import cli
 import io
 import system
+import ./comparison
+import ./comparison_report
 import ./junction { Junction }
 import ./junction_file
 import ./run_report
@@ -19,7 +21,12 @@ data Options {
 type RunLength = Duration where it >= 1s, "must be at least 1s"
 
 type Command =
-  | run(file: cli.File, Run)  // try one placement and extension time
+  | compare(file: cli.File, Compare)  // try every placement and extension time
+  | run(file: cli.File, Run)          // try one placement and extension time
+
+data Compare {
+  csv: Bool,  // print a row for each run, as CSV
+}
 
 data Run {
   placement: Text,      // one of the file's detector placements
@@ -48,6 +55,12 @@ fn find_name(names: [Text], name: Str, kind: Str) -> Size {
     else fail BadInput { message: "no {kind} is named {name}. The file has {names.join(", ")}" }
 }
 
+fn compare_all(junction: Junction, compare: Compare, conditions: Conditions) -> Text {
+  candidates = comparison.compare(junction, conditions)
+  if compare.csv { return comparison_report.as_csv(junction, candidates) }
+  comparison_report.text(junction, candidates)
+}
+
 fn run_one(junction: Junction, run: Run, conditions: Conditions) -> Text {
   placement = find_name(junction.placements.map(each => each.name), run.placement, "placement")
   var trial = Trial { placement: junction.placements[placement], extension: run.extension }
@@ -67,6 +80,7 @@ fn output(options: Options) -> Text {
   duration = Seconds.units(options.duration.ms().ceil_div(100))
   conditions = Conditions { duration, seed: options.seed }
   match options.command {
+    :compare(file, compare) => compare_all(load(file), compare, conditions)
     :run(file, run) => run_one(load(file), run, conditions)
   }
 }

@@ -62,6 +62,39 @@ test "a run's summary" with scenarios {
   })
 }
 
+// The people who ask at 10 s and 30 s wait 0.1 s each at an idle junction. When the button has
+// failed, the crossing is green again every 10 s, just as they come.
+test "a comparison" with scenarios {
+  with_tool(() => {
+    expect run_command("compare deserted.json --duration 100s") == CommandResult {
+      stdout: """
+        Every run meets the same 0 vehicles.
+
+        With all detectors working
+        Placement  Extension (s)  Trapped  Delay (s)  Crossing wait (s)  Max-outs
+        none                 2.0        0          -                0.1         0  *
+
+        * No other row is better on trapped drivers or on delay without being worse on the other.
+
+        With a failed detector on one movement: trapped / delay (s)
+        Placement  Extension (s)      road      walk
+        none                 2.0  0 /    -  0 /    -
+
+        """,
+    }
+
+    expect run_command("compare deserted.json --duration 100s --csv") == CommandResult {
+      stdout: """
+        placement,extension,failed,vehicles,trapped,delay,crossing_wait,max_outs
+        none,2.0,,0,0,,0.1,0
+        none,2.0,road,0,0,,19.1,0
+        none,2.0,walk,0,0,,0.0,0
+
+        """,
+    }
+  })
+}
+
 test "bad input is refused" with scenarios {
   with_tool(() => {
     expect run_command("run x.json --placement far --extension 2")

@@ -1,23 +1,9 @@
 // Describes a single run.
 import csv
-import unicode { Align }
 import ./junction { Junction }
 import ./signals { Ending, Green, Reason }
-import ./simulation { Outcome }
-
-// Returns none if nobody arrived.
-pub fn mean_delay(delay: F64, arrived: Int) -> F64? {
-  if arrived > 0 { delay / F64(arrived) } else { none }
-}
-
-pub fn delay_text(delay: F64?) -> Text { delay.map(seconds => seconds.to_fixed(1)) else "-" }
-
-// Lines up a table whose first column has names, and whose others have numbers.
-pub fn number_table(rows: [List<Text>]) -> Text {
-  alignments =
-    List.filled_by(rows[0].size, column => if column == 0 { Align.left } else { Align.right })
-  unicode.format_table(rows, alignments)
-}
+import ./simulation { Outcome, mean_delay }
+import ./tables { delay_cell, number_table }
 
 fn ending_of(green: Green) -> Ending { green.ending else panic("a run ends all of its greens") }
 
@@ -40,7 +26,7 @@ pub fn summary(junction: Junction, outcome: Outcome) -> Text {
       "{tally.arrived}",
       "{tally.unfinished}",
       if tally.kind == :approach { "{tally.trapped_count()}" } else { "-" },
-      delay_text(mean_delay(tally.delay, tally.arrived)),
+      delay_cell(mean_delay([tally])),
     ])
   }
 

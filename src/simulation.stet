@@ -86,4 +86,10 @@ fn Stream.tally(self) -> Tally {
 
 pub fn Tally.trapped_count(self) -> Int { @trapped.values().sum() }
 
-pub fn Outcome.trapped_count(self) -> Int { @tallies.sum(tally => tally.trapped_count()) }
+// Returns the delay for each one who arrived at these movements, or none if nobody did.
+pub fn mean_delay(tallies: [Tally]) -> Seconds? {
+  arrived = tallies.sum(tally => tally.arrived)
+  if arrived == 0 { return none }
+  mean = tallies.sum(tally => tally.delay) / F64(arrived)
+  Seconds.from_float(mean, :half_up) else panic("nobody is delayed for longer than the run")
+}

@@ -100,3 +100,10 @@ test "everyone is still served when a detector has failed" {
     }
   }
 }
+
+test "a mean delay counts everyone once, however busy their movement" {
+  busy = Tally { kind: :approach, arrived: 90, unfinished: 0, delay: 900.0 }
+  quiet = Tally { kind: :approach, arrived: 10, unfinished: 5, delay: 306.0 }
+  expect mean_delay([busy, quiet]) == 12.1
+  expect mean_delay([Tally { ..quiet, arrived: 0, delay: 0.0 }]) is none
+}

@@ -1,0 +1,75 @@
+// Tries every placement with every extension time, with all detectors working and then with a
+// failure on each movement in turn.
+import parallel
+import ./junction { Junction }
+import ./seconds { Interval, Seconds }
+import ./simulation { Conditions, Outcome, Trial, mean_delay, simulate_trial }
+
+// The delays are means, and are none if nobody came.
+pub data Score {
+  vehicles: Int,
+  trapped: Int,
+  vehicle_delay: Seconds?,
+  pedestrian_delay: Seconds?,
+  max_outs: Int,  // Greens that were ended while traffic was still extending them.
+}
+
+pub data Candidate {
+  placement: Text,
+  extension: Interval,
+  working: Score,
+  failed: List<Score>,  // For each movement, the run in which one of its detectors has failed.
+}
+
+// Returns the candidates with the fewest trapped drivers first, and among those, the least delay.
+pub fn compare(junction: Junction, conditions: Conditions) -> List<Candidate> {
+  var trials = List<Trial>()
+  for placement in junction.placements {
+    for extension in junction.extensions {
+      trials.push(Trial { placement, extension })
+      for movement in 0..junction.movements.size {
+        trials.push(Trial { placement, extension, failed: movement })
+      }
+    }
+  }
+
+  scores = parallel.map(trials, trial => score(simulate_trial(junction, trial, conditions)))
+
+  var candidates = List<Candidate>()
+  for trial_at, trial in trials {
+    if trial.failed is not none { continue }
+    candidates.push(Candidate {
+      placement: trial.placement.name,
+      extension: trial.extension,
+      working: scores[trial_at],
+      failed: copy scores[trial_at + 1..][..junction.movements.size],
+    })
+  }
+
+  candidates.sorted_by(candidate => candidate.working.costs())
+}
+
+fn score(outcome: Outcome) -> Score {
+  approaches = outcome.tallies.filter(tally => tally.kind == :approach)
+  Score {
+    vehicles: approaches.sum(tally => tally.arrived),
+    trapped: approaches.sum(tally => tally.trapped_count()),
+    vehicle_delay: mean_delay(approaches),
+    pedestrian_delay: mean_delay(outcome.tallies.filter(tally => tally.kind == :crossing)),
+    max_outs: outcome.signals.greens.count(green => green.ending?.reason == :max_green),
+  }
+}
+
+// With no vehicles, no time is lost.
+fn Score.costs(self) -> (Int, Seconds) { (@trapped, @vehicle_delay else 0) }
+
+// Says whether this is better on trapped drivers or on their delay, and no worse on the other.
+fn Score.beats(self, other: Score) -> Bool {
+  (trapped, delay) = @costs()
+  (other_trapped, other_delay) = other.costs()
+  trapped <= other_trapped and delay <= other_delay and @costs() != other.costs()
+}
+
+pub fn Candidate.is_unbeaten(self, candidates: [Candidate]) -> Bool {
+  not candidates.any(other => other.working.beats(@working))
+}

@@ -1,0 +1,43 @@
+import ./junction_file
+
+const example: Str = embed "../examples/bundesstrasse.json"
+const ten_minutes = Conditions { duration: 600, seed: 3 }
+
+fn candidate(trapped: Int, delay: Seconds) -> Candidate {
+  working = Score {
+    vehicles: 100,
+    trapped,
+    vehicle_delay: delay,
+    pedestrian_delay: none,
+    max_outs: 0,
+  }
+
+  Candidate { placement: "any", extension: 2, working, failed: [] }
+}
+
+test "a candidate is beaten only by one that's no worse on either count" {
+  all = [candidate(0, 12), candidate(0, 12), candidate(0, 12.1), candidate(3, 9), candidate(4, 9)]
+  expect all.map(one => one.is_unbeaten(all)) == [true, true, false, true, false]
+}
+
+test "each score is that of its own trial, run alone" {
+  junction = Junction { ..junction_file.parse(example), extensions: [1.5, 4] }
+  candidates = compare(junction, ten_minutes)
+  expect candidates.size == 6
+  expect candidates.map(one => (one.working.trapped, one.working.vehicle_delay else 0)).is_sorted()
+
+  for placement in junction.placements {
+    for extension in junction.extensions {
+      found = candidates.first_where(
+        one => one.placement == placement.name and one.extension == extension
+      ) else panic("every pair is tried")
+      trial = Trial { placement, extension }
+      expect found.working == score(simulate_trial(junction, trial, ten_minutes))
+      expect found.failed == List.filled_by(4, movement => {
+        score(simulate_trial(junction, Trial { ..trial, failed: movement }, ten_minutes))
+      })
+
+      expect found.failed.all(failed => failed.vehicles == candidates[0].working.vehicles)
+    }
+  }
+}
