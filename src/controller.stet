@@ -182,10 +182,24 @@ fn Controller.give_turns(edit self) {
   }
 }
 
+// Says whether going round from `from` reaches `stage` before it reaches `to`.
+spec fn is_between(from: Size, stage: Size, to: Size) -> Bool {
+  if from < to { from < stage < to } else { stage > from or stage < to }
+}
+
 // Returns the first stage after this one, going round, that has a request.
 fn Controller.next_stage(self) -> Size {
+  // No stage with a request is passed over.
+  claim every movement, stage in @stages {
+    if @is_requested(movement) { not is_between(@stage, stage, result) }
+  }
+
   var requested = List<Size>()
   for movement, demand in @demands {
+    invariant every done in 0..movement {
+      if @is_requested(done) { requested.has(@stages[done]) }
+    }
+
     if demand.requested_at is not none { requested.push(@stages[movement]) }
   }
 

@@ -1,4 +1,4 @@
-import ./sample_plans { east, north, t_junction, walk, west }
+import ./sample_plans { east, footpath, north, road, t_junction, walk, west }
 
 const pulse = Reading { has_pulse: true }
 const occupied = Reading { is_occupied: true }
@@ -116,5 +116,38 @@ test "whatever the detectors say, everyone who asks gets a green in time" (perio
         }
       }
     }
+  }
+}
+
+type Movement = Int where 0 <= it < 4
+type Clearance = Seconds where 3 <= it <= 9
+
+// Four movements may need four stages. The worst case is that every detector has failed.
+test "under any table of conflicts, a failed detector's movement keeps getting greens" (
+  conflicts: List<(Movement, Movement, Clearance, Clearance)>,
+  is_crossing: [Bool; 4],
+  has_fault: [Bool; 4],
+) {
+  var clearances = Map<(Size, Size), Interval>()
+  for (a, b, there, back) in conflicts {
+    if a == b { continue }
+    clearances[(a, b)] = there
+    clearances[(b, a)] = back
+  }
+
+  plan = Plan { timings: is_crossing.map(yes => if yes { footpath } else { road }), clearances }
+  readings = has_fault.map(yes => Reading { has_fault: yes })
+  var controller = Controller.new(plan, 3), last_green: [Seconds; 4] = [0; 4]
+  while controller.signals.now < 300 {
+    controller.decide(readings)
+    for movement in 0..4 {
+      if controller.signals.aspect(movement) == :green {
+        last_green[movement] = controller.signals.now
+      }
+
+      expect not has_fault[movement] or controller.signals.now - last_green[movement] <= 4 * 33
+    }
+
+    controller.advance()
   }
 }

@@ -83,6 +83,15 @@ pub fn Signals.is_open(self, movement: Size) -> Bool {
 }
 
 pub fn Signals.aspect(self, movement: Size) -> Aspect {
+  // A head is green only during a recorded green, so the claims on the record cover the lamps.
+  claim if result is :green | :flashing_green {
+    any green in @greens {
+      green.movement == movement
+        and green.start <= @now
+        and (green.ending is none or (green.ending is some(ending) and @now < ending.at))
+    }
+  }
+
   green = @latest_green(movement) else return :red
   green.aspect(@plan.timings[movement], @now)
 }
@@ -113,6 +122,14 @@ fn Signals.is_clear_of(self, ending: Size, starting: Size, start: Seconds) -> Bo
 pub fn Signals.try_start(edit self, movement: Size) -> Bool {
   claim if result { @is_open(movement) } else { @greens == old @greens }
 
+  // It refuses only for a reason: the head isn't back at red, or the green would be unsafe.
+  spec wanted = Green { movement, start: old @now + (old @plan).timings[movement].red_yellow }
+  claim if result {
+    @greens == old @greens + [wanted]
+  } else {
+    @aspect(movement) != :red or any green in @greens { not leaves_room(@plan, green, wanted) }
+  }
+
   start = @now + @plan.timings[movement].red_yellow
   if @aspect(movement) is not :red { return false }
   for other in 0..@plan.size() {
@@ -129,6 +146,10 @@ pub fn Signals.end(edit self, movement: Size, reason: Reason) {
   require @is_open(movement)
   claim @latest_green(movement)?.ending is some(ending) and ending.reason == reason
   claim @greens.size == old @greens.size
+
+  // An ending is never backdated, which would start the clearance time early.
+  claim @latest_green(movement)?.ending is some(ending)
+    and ending.at >= @now + @plan.timings[movement].flashing
 
   timing = @plan.timings[movement]
   edit green = @greens[@latest[movement] else panic("an open movement has a green")]
