@@ -21,3 +21,29 @@
    every such driver counts.
 6. A comparison is fair: every run meets the same traffic, and no waiting vehicle is left out of
    the delay.
+
+## Other rules that a user would notice
+- A movement joins the first stage in which it conflicts with nothing, taking the approaches in the
+  file's order and then the crossings. A stage with no request is skipped.
+- When a stage's turn comes, all of its approaches go. A crossing goes only if it was asked for by
+  then, or is asked for while no other stage is waiting.
+- A stage's approaches end together, at a gap on all of them, unless one reaches its own maximum
+  first. One that reaches it with no traffic of its own records `gap`.
+- `min_green`, `max_green` and a crossing's `green` are steady green. The flashing comes on top, and
+  a green's listed end is the end of its flashing.
+- The loop at the stop line stops holding a green once it has been empty for 2 s.
+- A failure lasts for the whole run, and has the same effect whichever of a movement's detectors it's
+  in. A crossing's button can fail too, and the crossing then gets its fixed time at every turn.
+- A run starts with empty roads and all signals red. A green that's still going at the end is given
+  its minimum and its flashing, so its listed end is a little after the run's.
+- Drivers' speeds, reactions and braking favor the middle of their ranges. Vehicles are 5 m long,
+  speed up at 2 m/s², arrive at random, never overtake and don't slow down to turn.
+- A driver who can't stop comfortably drives on, even through the red. Whether they can clear the
+  junction allows for speeding up to their own cruising speed, and ignores the vehicle ahead.
+- A driver who has already chosen to stop at the flashing green isn't trapped.
+- Delay is the mean time lost against each driver's cruising speed, until 150 m past the stop line.
+  It includes the time lost so far by those who are unfinished when the run stops.
+- People start to cross only on steady green. Their wait is shown apart from the vehicles' delay, and
+  doesn't affect a comparison's order or its stars.
+- The file's numbers have wide ranges that catch slips, such as 5 to 200 km/h, 3,600 an hour, 2,000 m
+  and 3,600 s. A message gives the range that was broken.
