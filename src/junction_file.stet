@@ -64,7 +64,68 @@ pub data Invalid { message: Text }
 
 fn invalid(take message: Text) -> Invalid { Invalid { message } }
 
+spec fn are_distinct(names: [Text]) -> Bool {
+  every a in 0..names.size {
+    every b in 0..a { names[a] != names[b] }
+  }
+}
+
+// The plan has a conflict just where the file's table has one, with exactly the file's clearance.
+spec fn File.has_clearances_of(self, plan: Plan, names: [Text]) -> Bool {
+  every a, ending in names {
+    every b, starting in names {
+      plan.clearances.get((a, b)) == @clearances.get(ending)?.get(starting)
+    }
+  }
+}
+
+// No line of the file's table is left out for naming an unknown movement.
+spec fn File.has_conflicts_among(self, names: [Text]) -> Bool {
+  every ending, row in @clearances {
+    names.has(ending) and every starting, _ in row { names.has(starting) }
+  }
+}
+
+spec fn File.has_times_of(self, plan: Plan) -> Bool {
+  if plan.timings.size != @approaches.size + @crossings.size { return false }
+  are_approaches_kept = every at, entry in @approaches {
+    timing = plan.timings[at]
+    timing.kind == :approach
+      and timing.red_yellow == @red_yellow
+      and timing.min_green == entry.min_green
+      and timing.max_green == entry.max_green
+      and timing.flashing == @flashing_green
+      and timing.yellow == entry.yellow
+  }
+
+  are_approaches_kept and every at, entry in @crossings {
+    timing = plan.timings[@approaches.size + at]
+    timing.kind == :crossing
+      and timing.red_yellow == 0
+      and timing.min_green == entry.green
+      and timing.max_green == entry.green
+      and timing.flashing == @flashing_green
+      and timing.yellow == 0
+  }
+}
+
+spec fn File.has_names(self, names: [Text]) -> Bool {
+  names.size == @approaches.size + @crossings.size
+    and (every at, entry in @approaches { names[at] == entry.name })
+    and (every at, entry in @crossings { names[@approaches.size + at] == entry.name })
+}
+
 pub fn parse(source: [u8]) -> Junction {
+  // The plan is the file's own, under the names that the reports print.
+  claim if succeeds and json.decode_strict<File>(source) returns written {
+    named = result.movements.map(movement => movement.name)
+    written.has_names(named)
+      and are_distinct(named)
+      and written.has_times_of(result.plan)
+      and written.has_clearances_of(result.plan, named)
+      and written.has_conflicts_among(named)
+  }
+
   file = json.decode_strict<File>(source) catch e {
     fail invalid(if e.path.is_empty() { "{e.reason}" } else { "{e.path}: {e.reason}" })
   }
@@ -84,12 +145,16 @@ pub fn parse(source: [u8]) -> Junction {
 
   var movements = List<Movement>()
   for at, approach in file.approaches {
+    invariant movements.map(movement => movement.name) == names[..at]
+
     road =
       file.road(approach, plan.shortest_clearance(at), placements.flat_map(p => p.detectors[at]))
     movements.push(Movement { name: approach.name, traffic: :vehicles(road) })
   }
 
-  for entry in file.crossings {
+  for done, entry in file.crossings {
+    invariant movements.map(movement => movement.name) == names[..file.approaches.size + done]
+
     requests_at = entry.requests_at.map(at => Seconds(at)).sorted()
     footpath = Footpath { per_hour: entry.per_hour, requests_at }
     movements.push(Movement { name: entry.name, traffic: :pedestrians(footpath) })
@@ -100,6 +165,8 @@ pub fn parse(source: [u8]) -> Junction {
 
 // The approaches come first, and then the crossings.
 fn File.movement_names(self) -> List<Text> {
+  claim if succeeds { @has_names(result) and are_distinct(result) }
+
   names = @approaches.map(entry => Text(entry.name)) + @crossings.map(entry => Text(entry.name))
   for at, name in names {
     if names[..at].has(name) { fail invalid("two movements are named {name}") }
@@ -131,11 +198,42 @@ fn File.timings(self) -> List<Timing> {
 }
 
 fn File.plan(self, names: [Text]) -> Plan {
+  proved require are_distinct(names)
+  claim if succeeds { @has_times_of(result) }
+  claim if succeeds {
+    @has_clearances_of(result, names) and @has_conflicts_among(names)
+  }
+
   timings = @timings()
   var clearances = Map<(Size, Size), Interval>()
   for ending, row in @clearances {
+    invariant every a, first in names {
+      every b, second in names {
+        clearances.get((a, b))
+          == if _rest.has(first) { none } else { @clearances.get(first)?.get(second) }
+      }
+    }
+
+    invariant every first, given in @clearances {
+      _rest.has(first) or (names.has(first) and every second, _ in given { names.has(second) })
+    }
+
+    spec before = clearances
     from = names.find(ending) else fail invalid("clearances: no movement is named {ending}")
     for starting, clearance in row {
+      invariant every a in 0..names.size {
+        every b, second in names {
+          clearances.get((a, b))
+            == if a == from and not _rest.has(second) {
+              row.get(second)
+            } else {
+              before.get((a, b))
+            }
+        }
+      }
+
+      invariant every second, _ in row { _rest.has(second) or names.has(second) }
+
       to = names.find(starting) else fail invalid("clearances: no movement is named {starting}")
       if from == to {
         fail invalid("clearances: {ending} can't conflict with itself")

@@ -82,6 +82,49 @@ test "a clearance is never rounded, or replaced by a second one" {
   expect complaint(`"walk": 7`, `"walk": 7, "walk": 5`) == "clearances.east.walk: appears twice"
 }
 
+test "a clearance is kept as it's written, however long" {
+  clearance: Interval = each(4, 12.1, 60, 3600)
+  junction = parse(example.replace(`"walk": 7`, "\"walk\": {clearance}"))
+  expect junction.plan.clearances.get((0, 3)) == clearance
+}
+
+type Movements = List<(ApproachEntry, CrossingEntry)> where 1 <= it.size <= 4
+
+// The claims on `parse` would also hold if it refused every file.
+test "any file that keeps the rules is accepted" (
+  entries: Movements,
+  conflicts: List<(u8, u8, Interval, Interval)>,
+  drivers: DriversEntry,
+  flashing_green: Interval,
+) {
+  approaches = List.filled_by(entries.size, at => ApproachEntry { ..entries[at].0, name: "a{at}" })
+  crossings = List.filled_by(entries.size, at => CrossingEntry { ..entries[at].1, name: "c{at}" })
+  yellows = approaches.map(entry => (Text(entry.name), Interval(entry.yellow)))
+    + crossings.map(entry => (Text(entry.name), Interval(0)))
+
+  var clearances = Map<Text, Map<Text, Interval>>()
+  for (a, b, there, back) in conflicts {
+    (first, first_yellow) = yellows[Int(a) % yellows.size]
+    (second, second_yellow) = yellows[Int(b) % yellows.size]
+    if first == second { continue }
+    clearances.get_or_insert(first, Map()).put(second, max(there, first_yellow))
+    clearances.get_or_insert(second, Map()).put(first, max(back, second_yellow))
+  }
+
+  var file = File {
+    approaches,
+    crossings,
+    clearances,
+    placements: Map(),
+    extensions: [2],
+    drivers,
+    flashing_green,
+  }
+
+  file.placements["none"] = Map()
+  expect parse(json.encode(file)).plan.clearances.size == clearances.values().sum(row => row.size)
+}
+
 test "other mistakes are refused, and the message says where" {
   expect complaint(`"name": "west"`, `"name": "east"`) == "two movements are named east"
   expect complaint(`"north": [25]`, `"walk": [25]`) == "placements: near: no approach is named walk"
