@@ -115,6 +115,42 @@ spec fn File.has_names(self, names: [Text]) -> Bool {
     and (every at, entry in @crossings { names[@approaches.size + at] == entry.name })
 }
 
+spec fn is_in_seconds(float: F64, time: Seconds) -> Bool { float == F64(time.units) / 10.0 }
+
+// A driver has to be out by the shortest clearance in their approach's row of the table.
+spec fn File.is_deadline_of(self, name: Text, deadline: F64?) -> Bool {
+  row = @clearances.get(name) else return deadline is none
+  seconds = deadline else return row.is_empty()
+  any _, shortest in row {
+    is_in_seconds(seconds, shortest) and every _, other in row { shortest <= other }
+  }
+}
+
+spec fn is_deadline_for(deadline: F64?, clearance: Seconds?) -> Bool {
+  time = clearance else return deadline is none
+  deadline is some(seconds) and is_in_seconds(seconds, time)
+}
+
+spec fn File.has_numbers_of(self, entry: ApproachEntry, road: Road) -> Bool {
+  road.per_hour == entry.per_hour
+    and road.drivers.speed.low == entry.speed_kmh.low / 3.6
+    and road.drivers.speed.high == entry.speed_kmh.high / 3.6
+    and road.drivers.reaction.low == @drivers.reaction.low
+    and road.drivers.reaction.high == @drivers.reaction.high
+    and road.drivers.braking.low == @drivers.braking.low
+    and road.drivers.braking.high == @drivers.braking.high
+    and road.drivers.heeding_share == @drivers.heed_flashing_percent / 100.0
+    and is_in_seconds(road.flashing, @flashing_green)
+    and is_in_seconds(road.deadlines.yellow, entry.yellow)
+    and road.deadlines.junction_width == entry.junction_width_m
+}
+
+spec fn File.has_road_of(self, entry: ApproachEntry, movement: Movement) -> Bool {
+  movement.traffic is :vehicles(road)
+    and @has_numbers_of(entry, road)
+    and @is_deadline_of(entry.name, road.deadlines.clearance)
+}
+
 pub fn parse(source: [u8]) -> Junction {
   // The plan is the file's own, under the names that the reports print.
   claim if succeeds and json.decode_strict<File>(source) returns written {
@@ -124,6 +160,11 @@ pub fn parse(source: [u8]) -> Junction {
       and written.has_times_of(result.plan)
       and written.has_clearances_of(result.plan, named)
       and written.has_conflicts_among(named)
+  }
+
+  // Each approach's drivers, and the deadlines that they're judged by, are the file's own too.
+  claim if succeeds and json.decode_strict<File>(source) returns written {
+    every at, entry in written.approaches { written.has_road_of(entry, result.movements[at]) }
   }
 
   file = json.decode_strict<File>(source) catch e {
@@ -146,14 +187,17 @@ pub fn parse(source: [u8]) -> Junction {
   var movements = List<Movement>()
   for at, approach in file.approaches {
     invariant movements.map(movement => movement.name) == names[..at]
+    invariant every done in 0..at { file.has_road_of(file.approaches[done], movements[done]) }
 
-    road =
-      file.road(approach, plan.shortest_clearance(at), placements.flat_map(p => p.detectors[at]))
+    clearance = plan.shortest_clearance(at)
+    road = file.road(approach, clearance, placements.flat_map(p => p.detectors[at]))
+    proof shortest_is_in_row(file, plan, names, at, clearance, road.deadlines.clearance)
     movements.push(Movement { name: approach.name, traffic: :vehicles(road) })
   }
 
   for done, entry in file.crossings {
     invariant movements.map(movement => movement.name) == names[..file.approaches.size + done]
+    invariant every at, approach in file.approaches { file.has_road_of(approach, movements[at]) }
 
     requests_at = entry.requests_at.map(at => Seconds(at)).sorted()
     footpath = Footpath { per_hour: entry.per_hour, requests_at }
@@ -274,6 +318,9 @@ fn File.read_placements(self, names: [Text]) -> List<Placement> {
 
 // `detectors` are those of every placement, since they all have to be tried on the same road.
 fn File.road(self, entry: ApproachEntry, clearance: Seconds?, detectors: [F64]) -> Road {
+  claim @has_numbers_of(entry, result)
+  claim is_deadline_for(result.deadlines.clearance, clearance)
+
   drivers = Population {
     speed: Spread { low: entry.speed_kmh.low / 3.6, high: entry.speed_kmh.high / 3.6 },
     reaction: Spread { low: @drivers.reaction.low, high: @drivers.reaction.high },
@@ -291,4 +338,37 @@ fn File.road(self, entry: ApproachEntry, clearance: Seconds?, detectors: [F64]) 
   }
 
   Road { length, per_hour: entry.per_hour, drivers, flashing: to_float(@flashing_green), deadlines }
+}
+
+// The plan's shortest clearance is the shortest in the file's row.
+proof fn shortest_is_in_row(
+  file: File,
+  plan: Plan,
+  names: [Text],
+  at: Size,
+  shortest: Seconds?,
+  deadline: F64?,
+) {
+  require at < names.size, names.size == plan.size()
+  require file.has_clearances_of(plan, names), file.has_conflicts_among(names)
+  require plan.is_shortest_clearance(at, shortest), is_deadline_for(deadline, shortest)
+
+  claim file.is_deadline_of(names[at], deadline)
+
+  if file.clearances.get(names[at]) is some(row) {
+    prove every starting, clearance in row {
+      names.find(starting) is some(to) and plan.clearances.get((at, to)) == clearance
+    }
+
+    prove every pair, clearance in plan.clearances {
+      if pair.0 == at { row.get(names[pair.1]) == clearance }
+    }
+
+    if shortest is some(time) {
+      prove every _, other in row { time <= other }
+      prove any _, given in row { given == time }
+    }
+
+    if row.size > 0 { prove row.has(row.entry_list()[0].key) }
+  }
 }

@@ -52,6 +52,44 @@ test "the example is read as it's written" {
   }
 }
 
+test "a road has the file's own drivers and deadlines, where those aren't the usual ones" {
+  unusual = """
+    "flashing_green": 0.5,
+    "drivers": \{
+      "reaction": \{"low": 2, "high": 3}, "braking": \{"low": 7, "high": 9},
+      "heed_flashing_percent": 90
+    },
+    "extensions"
+    """
+  source = example
+    .replace(`"extensions"`, unusual)
+    .replace(`"north": {"east": 6, "west": 6}`, `"north": {"east": 5, "west": 3.5}`)
+  road = road_of(parse(source), 2)
+  expect road.drivers.reaction == Spread { low: 2.0, high: 3.0 }
+  expect road.drivers.braking == Spread { low: 7.0, high: 9.0 }
+  expect road.drivers.heeding_share == 0.9 and road.flashing == 0.5
+  expect road.deadlines == Deadlines { yellow: 3.0, clearance: 3.5, junction_width: 16.0 }
+}
+
+test "detectors, extensions and crossings are read as they're written" (
+  detectors: List<Meters>,
+  extension: Interval,
+  entry: CrossingEntry,
+) {
+  var file = json.decode_strict<File>(example)
+  file.placements["far"]["west"] = detectors
+  file.extensions = [extension]
+  file.crossings = [CrossingEntry { ..entry, name: "walk" }]
+
+  junction = parse(json.encode(file))
+  expect junction.placements[1].detectors == [[190.0], detectors.map(at => F64(at)), [110.0], []]
+  expect detectors.all(distance => distance < road_of(junction, 1).length)
+  expect junction.extensions == [extension]
+  expect junction.movements[3].traffic is :pedestrians(footpath)
+    and footpath.per_hour == entry.per_hour
+    and footpath.requests_at == entry.requests_at.map(at => Seconds(at)).sorted()
+}
+
 test "crossing requests may come in any order" {
   junction = parse(example.replace("[90, 600]", "[600, 0.5, 90, 90]"))
   expect junction.movements[3].traffic

@@ -28,9 +28,17 @@ pub fn Plan.size(self) -> Size { @timings.size }
 
 pub fn Plan.conflicts(self, a: Size, b: Size) -> Bool { @clearances.has((a, b)) }
 
+pub spec fn Plan.is_shortest_clearance(self, ending: Size, time: Seconds?) -> Bool {
+  shortest = time else return every pair, _ in @clearances { pair.0 != ending }
+  (any pair, clearance in @clearances { pair.0 == ending and clearance == shortest })
+    and every pair, clearance in @clearances { pair.0 != ending or shortest <= clearance }
+}
+
 // Returns how soon after this movement's green a conflicting one may begin, or none if nothing
 // conflicts with it.
 pub fn Plan.shortest_clearance(self, ending: Size) -> Seconds? {
+  claim @is_shortest_clearance(ending, result)
+
   @clearances.filter_map((pair, clearance) => if pair.0 == ending { clearance } else { none }).min()
 }
 
