@@ -67,8 +67,35 @@ pub fn Driver.can_clear(self, distance: F64, speed: F64, deadlines: Deadlines) -
   @reach(speed, clearance) >= distance + deadlines.junction_width + vehicle_length
 }
 
+// The rule for being trapped, in full. It calls none of the code above, so that a slip there can't
+// change it too.
+pub spec fn has_no_good_choice(
+  driver: Driver,
+  distance: F64,
+  speed: F64,
+  deadlines: Deadlines,
+) -> Bool {
+  stops = speed * driver.reaction + speed * speed / (2.0 * driver.braking) <= distance
+  runs_the_red = farthest(driver, speed, deadlines.yellow) < distance
+  far_side = distance + deadlines.junction_width + vehicle_length
+  is_out_in_time = if deadlines.clearance is some(time) {
+    farthest(driver, speed, time) >= far_side
+  } else {
+    true
+  }
+
+  not stops and (runs_the_red or not is_out_in_time)
+}
+
+spec fn farthest(driver: Driver, speed: F64, time: F64) -> F64 {
+  rising = min(time, (driver.cruising_speed - speed) / acceleration)
+  speed * time + acceleration * rising * (time - rising / 2.0)
+}
+
 // Says whether a yellow light that begins now leaves them with no good choice.
 pub fn Driver.is_trapped(self, distance: F64, speed: F64, deadlines: Deadlines) -> Bool {
+  claim result == has_no_good_choice(self, distance, speed, deadlines)
+
   not @can_stop(distance, speed) and not @can_clear(distance, speed, deadlines)
 }
 

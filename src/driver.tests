@@ -23,6 +23,61 @@ test "someone who's pulling away from a queue isn't trapped" {
   expect not steady.is_trapped(each(0.0, 0.5, 3.0), each(0.0, 1.0, 4.0), usual)
 }
 
+const instant = 0.001
+
+// Returns how far they go before they stand still, an instant at a time.
+fn brake(driver: Driver, from_speed: F64) -> F64 {
+  var speed = from_speed, covered = from_speed * driver.reaction
+  while speed > 0.0 {
+    covered += speed * instant
+    speed -= driver.braking * instant
+  }
+
+  covered
+}
+
+// Returns how far they go in this time, an instant at a time.
+fn drive_on(driver: Driver, from_speed: F64, tenths: Int) -> F64 {
+  var speed = from_speed, covered = 0.0
+  for _ in 0..tenths * 100 {
+    covered += speed * instant
+    speed = min(speed + 2.0 * instant, driver.cruising_speed)
+  }
+
+  covered
+}
+
+// This acts out both choices, where the code and its claim use formulas.
+test "a driver is trapped just where braking overshoots the line and driving on is too late" {
+  var rng = random.new(each(0..60))
+  driver = Population {
+    speed: Spread { low: 2.0, high: 55.0 },
+    reaction: Spread { low: 0.2, high: 5.0 },
+    braking: Spread { low: 0.5, high: 10.0 },
+    heeding_share: 0.0,
+  }.draw(edit rng)
+
+  speed = driver.cruising_speed * min(1.0, 1.5 * rng.float())
+  yellow = rng.between(1, 60)
+  clearance = yellow + rng.between(0, 60)
+  deadlines = Deadlines {
+    yellow: F64(yellow) / 10.0,
+    clearance: F64(clearance) / 10.0,
+    junction_width: 60.0 * rng.float(),
+  }
+
+  stops_from = brake(driver, speed)
+  clears_from = min(
+    drive_on(driver, speed, yellow),
+    drive_on(driver, speed, clearance) - deadlines.junction_width - 5.0,
+  )
+
+  // Acting them out is good to 0.1 m, so these are the nearest distances that it can settle.
+  for distance in [clears_from - 0.1, clears_from + 0.1, stops_from - 0.1, stops_from + 0.1] {
+    expect driver.is_trapped(distance, speed, deadlines) == (clears_from < distance < stops_from)
+  }
+}
+
 test "reach allows for speeding up, as far as the cruising speed" {
   expect steady.reach(0.0, 3.0) == 9.0
   expect steady.reach(16.0, 5.0) == 36.0 + 60.0

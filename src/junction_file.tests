@@ -160,7 +160,15 @@ test "any file that keeps the rules is accepted" (
   }
 
   file.placements["none"] = Map()
-  expect parse(json.encode(file)).plan.clearances.size == clearances.values().sum(row => row.size)
+  junction = parse(json.encode(file))
+  expect junction.plan.clearances.size == clearances.values().sum(row => row.size)
+
+  // Nobody is counted before they're on the road, so the trap mustn't reach beyond it.
+  for at, entry in approaches {
+    speed = entry.speed_kmh.high / 3.6
+    slowest_stop = speed * (drivers.reaction.high + speed / drivers.braking.low / 2.0)
+    expect road_of(junction, at).length > slowest_stop
+  }
 }
 
 test "other mistakes are refused, and the message says where" {

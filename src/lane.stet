@@ -1,7 +1,7 @@
 // One approach, as a single lane of vehicles that follow each other over its detectors.
 import random
 import ./controller { Reading }
-import ./driver { Deadlines, Driver, Population, acceleration, vehicle_length }
+import ./driver { Deadlines, Driver, Population, acceleration, has_no_good_choice, vehicle_length }
 import ./seconds { Seconds, tick, to_float }
 import ./signals { Aspect }
 
@@ -50,14 +50,36 @@ pub type Lane {
   // No vehicle is lost or made up.
   claim @arrived == @backlog + @vehicles.size + @departed
 
+  claim every method { identical(@road, old @road) }
+
 pub fn Lane.new(road: Road, take detectors: List<F64>, take rng: random.Rng) -> Lane {
+  claim identical(result.road, road) and result.trapped.is_empty()
+
   var driver_rng = random.new(rng.next())
   next_driver = road.drivers.draw(edit driver_rng)
   Lane { road, detectors, arrival_rng: rng, driver_rng, next_driver }
 }
 
+spec fn is_caught(vehicle: Vehicle, deadlines: Deadlines) -> Bool {
+  vehicle.distance >= 0.0
+    and not vehicle.is_stopping
+    and has_no_good_choice(vehicle.driver, vehicle.distance, vehicle.speed, deadlines)
+}
+
 // Moves everyone on by one tick under this aspect, and returns what the detectors saw.
 pub fn Lane.step(edit self, aspect: Aspect, now: Seconds) -> Reading {
+  // A yellow counts every driver that it traps and nobody else, once, as it begins.
+  claim @aspect == aspect
+  claim if aspect == :yellow and old @aspect != :yellow {
+    @trapped.get(now)
+        == (old @vehicles).items().count(vehicle => is_caught(vehicle, @road.deadlines))
+      and every other: Seconds {
+        other == now or @trapped.get(other) == (old @trapped).get(other)
+      }
+  } else {
+    identical(@trapped, old @trapped)
+  }
+
   if aspect != @aspect {
     @aspect = aspect
     @aspect_since = now
@@ -134,6 +156,9 @@ fn Lane.release(edit self) {
 // A driver stops if the signal calls for it and they can do so comfortably. Otherwise they drive
 // on.
 fn Vehicle.watch_signal(edit self, aspect: Aspect, aspect_age: F64, flashing: F64) {
+  // Those who are stopping aren't counted as trapped, so nobody may choose to unless they can.
+  claim if @is_stopping and not old @is_stopping { @driver.can_stop(@distance, @speed) }
+
   wants_to_stop = match aspect {
     :green => false
     :flashing_green => {

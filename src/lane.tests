@@ -73,6 +73,28 @@ test "a driver counts as trapped just when they go on to run the red" {
   expect hardest_braking <= steady.braking
 }
 
+test "a yellow counts all of the drivers that it traps" {
+  // With a yellow of 1 s, the trap is from 20 m to 100 m out.
+  var lane = lone(steady, 15.0)
+  lane.road.deadlines.yellow = 1.0
+  for distance in [55.0, 95.0, 135.0] {
+    lane.vehicles.push_back(Vehicle { driver: steady, distance, speed: 20.0 })
+    lane.arrived += 1
+  }
+
+  _ = lane.show(:yellow, 0, 1) + lane.show(:red, 1, 60)
+  expect lane.trapped.values() == [2]
+  expect lane.departed == 3
+}
+
+test "a driver who's over the line isn't trapped, even if they won't be out in time" {
+  distance = each(-20.0, -9.0, -0.1, 0.0)
+  var lane = lone(steady, distance)
+  lane.road.deadlines.junction_width = 200.0
+  _ = lane.step(:yellow, 0)
+  expect lane.trapped.values() == [if distance == 0.0 { 1 } else { 0 }]
+}
+
 test "heeding the flashing green keeps a driver out of the trap" {
   heeds_flashing = each(false, true)
   var lane = lone(Driver { ..steady, heeds_flashing }, 170.0)
