@@ -3,36 +3,67 @@ import random
 import ./controller { Reading }
 import ./seconds { Seconds, tick, to_float }
 import ./signals { Aspect }
+import ./traffic { Ticks, arrivals }
 
 // People come at random, and also at each of the listed moments.
-pub data Footpath { per_hour: F64, requests_at: List<Seconds> } where requests_at.is_sorted()
+pub data Footpath { per_hour: F64, requests_at: List<Seconds> }
+  where requests_at.is_sorted(), requests_at.all(at => at >= 0)
 
 pub type Crossing {
-  footpath: Footpath,
+  pub readonly footpath: Footpath,
+  pub readonly seed: ProofOnly<random.Rng>,
+  pub readonly ticks: ProofOnly<Ticks> = proof_only(Ticks { count: 0 }),
   rng: random.Rng,
   next_request: Size = 0,
   pub readonly waiting: Size = 0,
   pub readonly arrived: Size = 0,
   pub readonly delay: Seconds = 0,  // The time that all of them have waited so far.
 }
+  // The signals can't change when people come.
+  claim @ticks.count >= 0 and @next_request <= @footpath.requests_at.size
+  claim identical(@rng, arrivals(@seed, @footpath.per_hour, @ticks.count).rng)
+  claim @arrived == arrivals(@seed, @footpath.per_hour, @ticks.count).count + @next_request
+  claim every position, at in @footpath.requests_at {
+    (position < @next_request) == (at.units < @ticks.count)
+  }
+
+  claim every method {
+    identical(@footpath, old @footpath) and identical(@seed, old @seed)
+  }
+
+pub spec fn Footpath.arrivals_in(self, seed: random.Rng, ticks: Int) -> Int {
+  arrivals(seed, @per_hour, ticks).count + @requests_at.count(at => at.units < ticks)
+}
+
+pub proof fn everyone_has_come(crossing: Crossing) {
+  claim crossing.arrived == crossing.footpath.arrivals_in(crossing.seed, crossing.ticks.count)
+
+  listed = crossing.footpath.requests_at
+  done = crossing.next_request
+  prove listed[..done].count(at => at.units < crossing.ticks.count) == done
+  prove listed[done..].count(at => at.units < crossing.ticks.count) == 0
+}
 
 pub fn Crossing.new(take footpath: Footpath, take rng: random.Rng) -> Crossing {
-  Crossing { footpath, rng }
+  claim identical(result.footpath, old footpath)
+  claim identical(result.seed, old rng) and result.ticks.count == 0
+
+  Crossing { footpath, seed: proof_only(rng), rng }
 }
 
 pub fn Crossing.step(edit self, aspect: Aspect, now: Seconds) -> Reading {
-  if @rng.chance(@footpath.per_hour / 3600.0 * to_float(tick)) { @arrive() }
+  proved require now.units == @ticks.count
+  claim @ticks.count == old @ticks.count + 1
+
+  @ticks = proof_only(Ticks { count: @ticks.count + 1 })
+  var newcomers = if @rng.chance(@footpath.per_hour / 3600.0 * to_float(tick)) { 1 } else { 0 }
   while @footpath.requests_at.get(@next_request) is some(at) and at <= now {
     @next_request += 1
-    @arrive()
+    newcomers += 1
   }
 
-  if aspect == :green { @waiting = 0 }
+  @arrived += newcomers
+  @waiting = if aspect == :green { 0 } else { @waiting + newcomers }
   @delay += tick * @waiting
   Reading { has_pulse: @waiting > 0 }
-}
-
-fn Crossing.arrive(edit self) {
-  @arrived += 1
-  @waiting += 1
 }

@@ -4,6 +4,7 @@ import ./controller { Reading }
 import ./driver { Deadlines, Driver, Population, acceleration, has_no_good_choice, vehicle_length }
 import ./seconds { Seconds, tick, to_float }
 import ./signals { Aspect }
+import ./traffic { Ticks, arrivals, driver_at }
 
 const step_time = to_float(tick)
 const queue_spacing = vehicle_length + 2.0
@@ -32,7 +33,9 @@ data Vehicle {
 }
 
 pub type Lane {
-  road: Road,
+  pub readonly road: Road,
+  pub readonly seed: ProofOnly<random.Rng>,
+  pub readonly ticks: ProofOnly<Ticks> = proof_only(Ticks { count: 0 }),
   detectors: List<F64>,
   // Arrivals and drivers are drawn apart, so that the signals can't change who comes, or when.
   arrival_rng: random.Rng,
@@ -50,14 +53,44 @@ pub type Lane {
   // No vehicle is lost or made up.
   claim @arrived == @backlog + @vehicles.size + @departed
 
-  claim every method { identical(@road, old @road) }
+  // The signals can't change when vehicles come, or who drives them.
+  claim @ticks.count >= 0
+  claim identical(@arrival_rng, arrivals(arrival_seed(@seed), @road.per_hour, @ticks.count).rng)
+  claim @arrived == arrivals(arrival_seed(@seed), @road.per_hour, @ticks.count).count
+  claim every at, vehicle in @vehicles {
+    identical(vehicle.driver, driver_at(driver_seed(@seed), @road.drivers, @departed + at).driver)
+  }
+  claim identical(
+    @next_driver,
+    driver_at(driver_seed(@seed), @road.drivers, @departed + @vehicles.size).driver,
+  )
+  claim identical(
+    @driver_rng,
+    driver_at(driver_seed(@seed), @road.drivers, @departed + @vehicles.size).rng,
+  )
+
+  claim every method { identical(@road, old @road) and identical(@seed, old @seed) }
+
+pub spec fn arrival_seed(seed: random.Rng) -> random.Rng {
+  var rng = seed
+  _ = rng.next()
+  rng
+}
+
+spec fn driver_seed(seed: random.Rng) -> random.Rng {
+  var rng = seed
+  first = rng.next()
+  random.new(first)
+}
 
 pub fn Lane.new(road: Road, take detectors: List<F64>, take rng: random.Rng) -> Lane {
   claim identical(result.road, road) and result.trapped.is_empty()
+  claim identical(result.seed, old rng) and result.ticks.count == 0
 
+  spec seed = rng
   var driver_rng = random.new(rng.next())
   next_driver = road.drivers.draw(edit driver_rng)
-  Lane { road, detectors, arrival_rng: rng, driver_rng, next_driver }
+  Lane { road, seed: proof_only(seed), detectors, arrival_rng: rng, driver_rng, next_driver }
 }
 
 spec fn is_caught(vehicle: Vehicle, deadlines: Deadlines) -> Bool {
@@ -68,6 +101,8 @@ spec fn is_caught(vehicle: Vehicle, deadlines: Deadlines) -> Bool {
 
 // Moves everyone on by one tick under this aspect, and returns what the detectors saw.
 pub fn Lane.step(edit self, aspect: Aspect, now: Seconds) -> Reading {
+  claim @ticks.count == old @ticks.count + 1
+
   // A yellow counts every driver that it traps and nobody else, once, as it begins.
   claim @aspect == aspect
   claim if aspect == :yellow and old @aspect != :yellow {
@@ -102,6 +137,7 @@ fn Lane.count_trapped(self) -> Int {
 }
 
 fn Lane.admit(edit self) {
+  @ticks = proof_only(Ticks { count: @ticks.count + 1 })
   if @arrival_rng.chance(@road.per_hour / 3600.0 * step_time) {
     @arrived += 1
     @backlog += 1

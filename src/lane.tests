@@ -120,6 +120,31 @@ test "vehicles that can't get onto the road are delayed too" {
   expect F64(waiting) - 0.001 < (lane.delay - delay) / step_time < F64(lane.arrived) + 0.001
 }
 
+// When each vehicle came, and the drivers in the order that they got onto the road.
+data Visitors { moments: List<Seconds> = [], drivers: List<Driver> = [] }
+
+// Runs a busy lane for 10 minutes, with a red until this moment and a green after it.
+fn visitors(detectors: List<F64>, red_until: Seconds) -> Visitors {
+  var lane = Lane.new(main_road, detectors, random.new(7)), seen = Visitors {}
+  for tenths in 0..6000 {
+    now = Seconds.units(tenths)
+    _ = lane.step(if now < red_until { :red } else { :green }, now)
+    if lane.arrived > seen.moments.size { seen.moments.push(now) }
+    if lane.arrived - lane.backlog > seen.drivers.size {
+      seen.drivers.push(lane.vehicles[lane.vehicles.size - 1].driver)
+    }
+  }
+
+  seen
+}
+
+test "the same drivers come at the same moments, however long the backlog gets" {
+  free = visitors([], 0)
+  jammed = visitors([100.0], 400)
+  expect jammed.moments == free.moments and 120 < free.moments.size < 180
+  expect jammed.drivers.size > 100 and jammed.drivers == free.drivers[..jammed.drivers.size]
+}
+
 type Tenths = Int where 1 <= it <= 200
 
 test "under any signals, vehicles keep apart and never reverse" (

@@ -1,12 +1,13 @@
 // One run: the traffic and the controller take turns, a tick at a time.
 import random
 import ./controller { Controller, Reading }
-import ./crossing { Crossing }
-import ./junction { Junction, Placement }
-import ./lane { Lane }
+import ./crossing { Crossing, everyone_has_come }
+import ./junction { Junction, Placement, Traffic }
+import ./lane { Lane, arrival_seed }
 import ./plan { Kind }
 import ./seconds { Interval, Seconds, to_float }
 import ./signals { Aspect, Reason, Signals }
+import ./traffic { arrivals }
 
 // What's being tried. The controller treats all of a movement's detectors alike when one fails, so
 // `failed` only names the movement.
@@ -28,17 +29,63 @@ pub data Outcome { signals: Signals, tallies: List<Tally> }
 
 type Stream = lane(Lane) | crossing(Crossing)
 
+// How many come to a movement in this many ticks.
+spec fn expected_arrivals(traffic: Traffic, seed: random.Rng, ticks: Int) -> Int {
+  match traffic {
+    :vehicles(road) => arrivals(arrival_seed(seed), road.per_hour, ticks).count
+    :pedestrians(footpath) => footpath.arrivals_in(seed, ticks)
+  }
+}
+
+// Says whether the stream has carried this traffic for this many ticks. A Lane's and a Crossing's
+// own claims then say who has come, and when.
+spec fn Stream.carries(self, traffic: Traffic, seed: random.Rng, ticks: Int) -> Bool {
+  match self {
+    :lane(lane) => traffic is :vehicles(road)
+      and identical(lane.road, road)
+      and identical(lane.seed, seed)
+      and lane.ticks.count == ticks
+    :crossing(crossing) => traffic is :pedestrians(footpath)
+      and identical(crossing.footpath, footpath)
+      and identical(crossing.seed, seed)
+      and crossing.ticks.count == ticks
+  }
+}
+
 pub fn simulate_trial(junction: Junction, trial: Trial, conditions: Conditions) -> Outcome {
   claim identical(result.signals.plan, junction.plan)
   claim every green in result.signals.greens { green.ending is not none }
+
+  // The trial has no say in the traffic.
+  claim result.tallies.size == junction.movements.size
+  claim every at, movement in junction.movements {
+    seed = random.stream(conditions.seed, at)
+    result.tallies[at].arrived
+      == expected_arrivals(movement.traffic, seed, max(conditions.duration.units, 0))
+  }
 
   var controller = Controller.new(junction.plan, trial.extension)
   var streams = new_streams(junction, trial.placement, conditions.seed)
   var readings = List.filled(streams.size, Reading {})
   while controller.signals.now < conditions.duration {
+    invariant 0 <= controller.signals.now <= max(conditions.duration, 0)
+    invariant streams.size == junction.movements.size
+    invariant every at, stream in streams {
+      stream.carries(
+        junction.movements[at].traffic,
+        random.stream(conditions.seed, at),
+        controller.signals.now.units,
+      )
+    }
+
     if trial.failed is some(movement) { readings[movement] = Reading { has_fault: true } }
     controller.decide(readings)
     for movement, edit stream in streams {
+      invariant every at, each in streams {
+        ticks = controller.signals.now.units + if at < movement { 1 } else { 0 }
+        each.carries(junction.movements[at].traffic, random.stream(conditions.seed, at), ticks)
+      }
+
       readings[movement] = stream.step(controller.signals.aspect(movement), controller.signals.now)
     }
 
@@ -50,6 +97,11 @@ pub fn simulate_trial(junction: Junction, trial: Trial, conditions: Conditions) 
 
 // Each movement has its own random numbers, so its traffic is the same in every trial.
 fn new_streams(junction: Junction, placement: Placement, seed: Int) -> List<Stream> {
+  claim result.size == junction.movements.size
+  claim every at, stream in result {
+    stream.carries(junction.movements[at].traffic, random.stream(seed, at), 0)
+  }
+
   List.filled_by(junction.movements.size, movement => {
     rng = random.stream(seed, movement)
     match junction.movements[movement].traffic {
@@ -60,6 +112,8 @@ fn new_streams(junction: Junction, placement: Placement, seed: Int) -> List<Stre
 }
 
 fn Stream.step(edit self, aspect: Aspect, now: Seconds) -> Reading {
+  proved require if self is :crossing(crossing) { crossing.ticks.count == now.units }
+
   match edit self {
     :lane(lane) => lane.step(aspect, now)
     :crossing(crossing) => crossing.step(aspect, now)
@@ -67,6 +121,17 @@ fn Stream.step(edit self, aspect: Aspect, now: Seconds) -> Reading {
 }
 
 fn Stream.tally(self) -> Tally {
+  claim match self {
+    :lane(lane) => result.kind == :approach
+      and result.arrived == expected_arrivals(:vehicles(lane.road), lane.seed, lane.ticks.count)
+      and identical(result.delay, lane.delay)
+      and identical(result.trapped, lane.trapped)
+    :crossing(crossing) => result.kind == :crossing
+      and result.arrived == crossing.footpath.arrivals_in(crossing.seed, crossing.ticks.count)
+  } by {
+    if self is :crossing(crossing) { everyone_has_come(crossing) }
+  }
+
   match self {
     :lane(lane) => Tally {
       kind: :approach,
