@@ -50,6 +50,11 @@ pub fn compare(junction: Junction, conditions: Conditions) -> List<Candidate> {
 }
 
 fn score(outcome: Outcome) -> Score {
+  // Every driver whom any yellow trapped is in the score.
+  claim result.trapped == outcome.tallies.sum(tally => {
+    if tally.kind == :approach { tally.trapped.values().sum() } else { 0 }
+  })
+
   approaches = outcome.tallies.filter(tally => tally.kind == :approach)
   Score {
     vehicles: approaches.sum(tally => tally.arrived),

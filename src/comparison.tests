@@ -1,4 +1,5 @@
 import ./junction_file
+import ./sample_outcomes { busy_minute }
 
 const example: Str = embed "../examples/bundesstrasse.json"
 const ten_minutes = Conditions { duration: 600, seed: 3 }
@@ -18,6 +19,11 @@ fn candidate(trapped: Int, delay: Seconds) -> Candidate {
 test "a candidate is beaten only by one that's no worse on either count" {
   all = [candidate(0, 12), candidate(0, 12), candidate(0, 12.1), candidate(3, 9), candidate(4, 9)]
   expect all.map(one => one.is_unbeaten(all)) == [true, true, false, true, false]
+}
+
+test "a score has all of the approaches, and keeps people's waits apart" {
+  expect score(busy_minute())
+    == Score { vehicles: 100, trapped: 6, vehicle_delay: 75.6, pedestrian_delay: 25, max_outs: 1 }
 }
 
 test "each score is that of its own trial, run alone" {

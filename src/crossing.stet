@@ -55,6 +55,11 @@ pub fn Crossing.step(edit self, aspect: Aspect, now: Seconds) -> Reading {
   proved require now.units == @ticks.count
   claim @ticks.count == old @ticks.count + 1
 
+  // Nobody stops waiting until a steady green, and everyone who waits adds to the delay.
+  claim @waiting == if aspect == :green { 0 } else { old @waiting + @arrived - old @arrived }
+  claim @delay.units == old @delay.units + @waiting
+  claim result.has_pulse == (@waiting > 0)
+
   @ticks = proof_only(Ticks { count: @ticks.count + 1 })
   var newcomers = if @rng.chance(@footpath.per_hour / 3600.0 * to_float(tick)) { 1 } else { 0 }
   while @footpath.requests_at.get(@next_request) is some(at) and at <= now {

@@ -147,6 +147,38 @@ test "the same drivers come at the same moments, however long the backlog gets" 
 
 type Tenths = Int where 1 <= it <= 200
 
+// The lane adds up delay from speeds. This works it out from when each came and how far they got.
+test "under any signals, the delay is everyone's time less the time that their distance needed" (
+  seed: u8,
+  spells: List<(Aspect, Tenths)>,
+) {
+  // The road is short, so that a backlog soon forms.
+  road = Road { ..main_road, per_hour: 3600.0, length: 60.0 }
+  var lane = Lane.new(road, [], random.new(seed)), now: Seconds = 0
+  var time_taken = 0.0, time_needed_by_departed = 0.0
+  for (aspect, tenths) in spells
+      + [(:red, 200), (:red, 200), (:red, 200), (:green, 200), (:green, 200)] {
+    for _ in 0..tenths {
+      departed = lane.departed
+      front_speed = lane.vehicles.first()?.driver.cruising_speed else 0.0
+      _ = lane.step(aspect, now)
+      now += tick
+      time_taken += F64(lane.arrived - departed) / 10.0
+      if lane.departed > departed { time_needed_by_departed += (60.0 + 150.0) / front_speed }
+    }
+
+    var time_needed = time_needed_by_departed
+    for vehicle in lane.vehicles {
+      time_needed += (60.0 - vehicle.distance) / vehicle.driver.cruising_speed
+    }
+
+    // Each one who departed went up to a tick's travel beyond the 150 m.
+    expect -0.001 < time_taken - time_needed - lane.delay < F64(lane.departed) / 10.0 + 0.001
+  }
+
+  expect lane.departed > 0
+}
+
 test "under any signals, vehicles keep apart and never reverse" (
   seed: u8,
   spells: List<(Aspect, Tenths)>,

@@ -95,6 +95,21 @@ test "a comparison" with scenarios {
   })
 }
 
+test "a run and a comparison meet the same traffic, which only the seed changes" with scenarios {
+  with_tool(() => {
+    run = "run b1.json --placement far --extension 4 --duration 10m"
+    arrivals = List.filled_by(2, seed => {
+      summary = run_command("{run} --seed {seed}").stdout.lines().map(line => Text(line))
+      summary[1..4].sum(row => row.words().get(3)?.to_int() else panic("that's the arrivals"))
+    })
+
+    expect arrivals[0] != arrivals[1]
+    compared = run_command("compare b1.json --duration 10m --seed 0 --csv").stdout
+    expect compared.lines().size == 46
+    for row in compared.lines()[1..] { expect row.split(',').get(3)?.to_int() == arrivals[0] }
+  })
+}
+
 test "bad input is refused" with scenarios {
   with_tool(() => {
     expect run_command("run x.json --placement far --extension 2")
