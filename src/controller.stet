@@ -73,6 +73,16 @@ pub fn Controller.finish(take self) -> Signals {
 }
 
 fn Controller.extend_greens(edit self, readings: [Reading]) {
+  // A pulse extends the green by the time that's being tried, and nothing else moves that timer.
+  claim every movement, reading in readings {
+    @demands.get(movement)?.extended_until
+      == if reading.has_pulse {
+        @signals.now + @extension
+      } else {
+        (old @demands).get(movement)?.extended_until
+      }
+  }
+
   now = @signals.now
   for movement, reading in readings {
     edit demand = @demands[movement]
@@ -88,6 +98,8 @@ fn Controller.extend_greens(edit self, readings: [Reading]) {
 type Hold = minimum | traffic | fault
 
 fn Controller.hold(self, movement: Size, reading: Reading) -> Hold? {
+  claim (result is not none) == @wants_more_green(movement, reading)
+
   green = try @signals.latest_green(movement)
   timing = @signals.plan.timings[movement]
   demand = @demands[movement]
@@ -114,10 +126,76 @@ table ending_reason(hold: Hold?, rival: Rival, is_stage_held: Bool) -> Reason? {
   _              | :waiting            | _     => none
 }
 
+// Says whether a movement of another stage has been waiting since this moment, or for longer.
+spec fn Controller.has_rival_since(self, moment: Int) -> Bool {
+  any movement, demand in @demands {
+    @stages[movement] != @stage and demand.requested_at is some(at) and at.units <= moment
+  }
+}
+
+spec fn Controller.has_rival(self) -> Bool {
+  any movement, demand in @demands {
+    @stages[movement] != @stage and demand.requested_at is not none
+  }
+}
+
+spec fn Controller.wants_more_green(self, movement: Size, reading: Reading) -> Bool {
+  green = @signals.last_of(movement) else return false
+  timing = @signals.plan.timings.get(movement) else return false
+  demand = @demands.get(movement) else return false
+  now = @signals.now.units
+  is_extended =
+    reading.has_fault or now < demand.extended_until.units or now < demand.queue_until.units
+  green.ending is none
+    and (now < green.start.units + timing.min_green.units
+      or (timing.kind == :approach and is_extended))
+}
+
+// README.md's table of reasons: why this green has to end now, or none if it has to go on.
+spec fn Controller.due_reason(self, readings: [Reading], movement: Size) -> Reason? {
+  green = try @signals.last_of(movement)
+  timing = try @signals.plan.timings.get(movement)
+  reading = try readings.get(movement)
+  now = @signals.now.units
+  if now < green.start.units + timing.min_green.units { return none }
+  if timing.kind == :crossing { return :walk_time }
+
+  counted_from = now - timing.max_green.units
+  if green.start.units <= counted_from and @has_rival_since(counted_from) {
+    if reading.has_fault { return :detector_fault }
+    return if @wants_more_green(movement, reading) { :max_green } else { :gap }
+  }
+
+  is_held = any other, its_reading in readings { @wants_more_green(other, its_reading) }
+  if @has_rival() and not is_held { :gap } else { none }
+}
+
 fn Controller.end_greens(edit self, readings: [Reading]) {
+  require readings.size == @demands.size
+
+  // A green ends just when it's due to, and records the reason why.
+  claim every movement in 0..readings.size {
+    if (old self).signals.has_open(movement) {
+      @signals.last_of(movement)?.ending?.reason == (old self).due_reason(readings, movement)
+    }
+  }
+
   rival_since = @oldest_rival_request()
   is_stage_held = any movement, reading in readings { @hold(movement, reading) is not none }
+  prove is_stage_held == any movement, reading in readings { @wants_more_green(movement, reading) }
   for movement, reading in readings {
+    invariant every done in 0..movement {
+      if (old self).signals.has_open(done) {
+        @signals.last_of(done)?.ending?.reason == (old self).due_reason(readings, done)
+      }
+    }
+
+    invariant every later in movement..readings.size {
+      @signals.last_of(later) == (old self).signals.last_of(later)
+    }
+
+    invariant @signals.now == (old self).signals.now
+
     green = @signals.latest_green(movement) else continue
     if green.ending is not none { continue }
 
@@ -130,6 +208,8 @@ fn Controller.end_greens(edit self, readings: [Reading]) {
       }
     }
 
+    prove (hold is not none) == (old self).wants_more_green(movement, reading)
+    prove reason == (old self).due_reason(readings, movement)
     if reason is some(why) { @signals.end(movement, why) }
   }
 }
@@ -142,6 +222,11 @@ fn rival(timing: Timing, start: Seconds, requested_at: Seconds?, now: Seconds) -
 }
 
 fn Controller.oldest_rival_request(self) -> Seconds? {
+  claim (result is not none) == @has_rival()
+  claim if result is some(at) {
+    @has_rival_since(at.units) and not @has_rival_since(at.units - 1)
+  }
+
   var oldest: Seconds? = none
   for movement, demand in @demands {
     if @stages[movement] != @stage and demand.requested_at is some(at) {

@@ -60,6 +60,13 @@ test "the maximum is counted from the rival's request" {
   expect greens([stream, pulse_at(north, 100)], 130)[0] == "east 2.0-124.0 max_green"
 }
 
+test "a later request doesn't put off the maximum, whichever movement it's from" {
+  (first, second) = each((north, walk), (walk, north), (north, north))
+  stream = Spell { movement: east, reading: pulse, from: 0, to: 200 }
+  expect greens([stream, pulse_at(first, 10), pulse_at(second, 25)], 60)[0]
+    == "east 2.0-34.0 max_green"
+}
+
 test "a stage's greens wait for each other's gap, and each has its own reason" {
   start = [pulse_at(east, 0), pulse_at(west, 0), pulse_at(north, 1)]
   expect greens(start + [pulse_at(west, 6)], 14) == ["east 2.0-13.0 gap", "west 2.0-13.0 gap"]

@@ -75,7 +75,21 @@ pub fn Signals.new(take plan: Plan) -> Signals {
 
 pub fn Signals.advance(edit self) { @now += tick }
 
-pub fn Signals.latest_green(self, movement: Size) -> Green? { @greens[try @latest[movement]] }
+// This is `latest_green` for claims, which need an answer even for a movement that doesn't exist.
+pub spec fn Signals.last_of(self, movement: Int) -> Green? {
+  position = try @latest.get(movement)
+  @greens.get(try position)
+}
+
+pub spec fn Signals.has_open(self, movement: Int) -> Bool {
+  @last_of(movement) is some(green) and green.ending is none
+}
+
+pub fn Signals.latest_green(self, movement: Size) -> Green? {
+  claim result == @last_of(movement)
+
+  @greens[try @latest[movement]]
+}
 
 // Says whether the movement has been granted a green whose end hasn't been decided.
 pub fn Signals.is_open(self, movement: Size) -> Bool {
@@ -150,6 +164,11 @@ pub fn Signals.end(edit self, movement: Size, reason: Reason) {
   // An ending is never backdated, which would start the clearance time early.
   claim @latest_green(movement)?.ending is some(ending)
     and ending.at >= @now + @plan.timings[movement].flashing
+
+  // Nothing else changes.
+  claim every other in 0..@plan.timings.size {
+    other == movement or @last_of(other) == (old self).last_of(other)
+  }
 
   timing = @plan.timings[movement]
   edit green = @greens[@latest[movement] else panic("an open movement has a green")]
