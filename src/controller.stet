@@ -1,8 +1,11 @@
 // The controller, which decides from its detectors when each green ends and whose turn is next. It
 // never sees a vehicle, and it can change the lamps only through the interlock in signals.stet.
+part controller_deadlines
+
 import ./plan { Plan, Timing }
 import ./seconds { Interval, Seconds }
 import ./signals { Reason, Signals }
+import ./waits
 
 // A queue is taken to have gone once the loop at the stop line has been empty for this long.
 const queue_gap: Seconds = 2
@@ -26,14 +29,57 @@ pub type Controller {
   pub readonly signals: Signals,
   demands: List<Demand>,
   extension: Interval,
-  stages: List<Size>,
+  pub readonly stages: List<Size>,
   stage: Size = 0,
+  turn_given_at: ProofOnly<Seconds> = proof_only(0),  // When `give_turns` last gave any.
 }
   claim @demands.size == @signals.plan.timings.size and @stages.size == @demands.size
+
+  // No request waits for longer than a turn of every stage, whatever the detectors say.
+  claim every demand in @demands {
+    if demand.requested_at is some(at) {
+      @signals.now.units - at.units <= waits.longest_wait(@signals.plan, @stages)
+    }
+  }
+
+  // These are the reasons why.
+  claim @keeps_to_stages()
+  claim @greens_are_on_time()
+  claim @starts_are_on_time()
+  claim @requests_are_on_time()
+  claim @turn_is_on_time()
 
 pub fn Controller.new(plan: Plan, extension: Interval) -> Controller {
   demands = List.filled(plan.size(), Demand {})
   Controller { signals: Signals.new(plan), demands, extension, stages: plan.stages() }
+}
+
+pub spec fn Controller.requested_at(self, movement: Int) -> Seconds? {
+  @demands.get(movement)?.requested_at
+}
+
+pub spec fn Controller.is_in_hand(self, movement: Int) -> Bool {
+  @requested_at(movement) is not none or @signals.has_open(movement)
+}
+
+spec fn asks_for_green(reading: Reading, signals: Signals, movement: Int) -> Bool {
+  reading.has_fault
+    or reading.has_pulse
+    or (reading.is_occupied and signals.is_back_at_red(movement))
+}
+
+pub spec fn Controller.keeps_requests_of(self, before: Controller) -> Bool {
+  every movement in 0..before.demands.size {
+    if before.requested_at(movement) is some(at) {
+      @requested_at(movement) == at or @signals.has_open(movement)
+    }
+  }
+}
+
+spec fn Controller.has_requests_of(self, before: Controller) -> Bool {
+  every movement in 0..before.demands.size {
+    @requested_at(movement) == before.requested_at(movement)
+  }
 }
 
 pub fn Controller.is_requested(self, movement: Size) -> Bool {
@@ -54,6 +100,16 @@ pub fn Controller.decide(edit self, readings: [Reading]) {
     if (old self).is_requested(movement) { @is_requested(movement) or @signals.is_open(movement) }
   }
 
+  // A request keeps its date until then, so its wait is never counted afresh.
+  claim @keeps_requests_of(old self)
+
+  // A pulse, or a vehicle on the loop at a red, asks for green too.
+  claim every movement, reading in readings {
+    if asks_for_green(reading, old @signals, movement) { @is_in_hand(movement) }
+  }
+
+  claim @has_decided()
+
   @extend_greens(readings)
   @end_greens(readings)
   @take_requests(readings)
@@ -61,7 +117,11 @@ pub fn Controller.decide(edit self, readings: [Reading]) {
   @start_greens()
 }
 
-pub fn Controller.advance(edit self) { @signals.advance() }
+pub fn Controller.advance(edit self) {
+  proved require @has_decided()
+
+  @signals.advance()
+}
 
 // Stops the run, and returns its record.
 pub fn Controller.finish(take self) -> Signals {
@@ -73,6 +133,8 @@ pub fn Controller.finish(take self) -> Signals {
 }
 
 fn Controller.extend_greens(edit self, readings: [Reading]) {
+  claim @has_requests_of(old self) and identical(@signals, old @signals)
+
   // A pulse extends the green by the time that's being tried, and nothing else moves that timer.
   claim every movement, reading in readings {
     @demands.get(movement)?.extended_until
@@ -180,6 +242,12 @@ fn Controller.end_greens(edit self, readings: [Reading]) {
     }
   }
 
+  claim @greens_can_go_on() and @has_requests_of(old self)
+  claim every movement in 0..readings.size {
+    (old self).signals.has_open(movement)
+      or @signals.last_of(movement) == (old self).signals.last_of(movement)
+  }
+
   rival_since = @oldest_rival_request()
   is_stage_held = any movement, reading in readings { @hold(movement, reading) is not none }
   prove is_stage_held == any movement, reading in readings { @wants_more_green(movement, reading) }
@@ -238,6 +306,11 @@ fn Controller.oldest_rival_request(self) -> Seconds? {
 }
 
 fn Controller.take_requests(edit self, readings: [Reading]) {
+  claim identical(@signals, old @signals) and @keeps_requests_of(old self)
+  claim every movement, reading in readings {
+    if asks_for_green(reading, @signals, movement) { @is_in_hand(movement) }
+  }
+
   for movement, reading in readings {
     if @signals.is_open(movement) or @is_requested(movement) { continue }
 
@@ -250,11 +323,16 @@ fn Controller.take_requests(edit self, readings: [Reading]) {
 }
 
 fn Controller.give_turns(edit self) {
+  proved require @greens_can_go_on()
+  claim @turn_can_go_on() and @has_requests_of(old self) and identical(@signals, old @signals)
+
   is_unopposed = @oldest_rival_request() is none
   if not is_unopposed {
     if any movement, demand in @demands { demand.is_due or @signals.is_open(movement) } { return }
     @stage = @next_stage()
   }
+
+  @turn_given_at = proof_only(@signals.now)
 
   // When a stage gets its turn, all of its approaches go, but a crossing goes only if it was asked
   // for. Later requests in that stage are served at once only while nobody else is waiting.
@@ -274,6 +352,13 @@ spec fn is_between(from: Size, stage: Size, to: Size) -> Bool {
 
 // Returns the first stage after this one, going round, that has a request.
 fn Controller.next_stage(self) -> Size {
+  // It's another stage if one is waiting, and someone in it has asked.
+  claim any movement, stage in @stages {
+    stage == result and @demands[movement].requested_at is not none
+  }
+
+  claim if @has_rival() { result != @stage }
+
   // No stage with a request is passed over.
   claim every movement, stage in @stages {
     if @is_requested(movement) { not is_between(@stage, stage, result) }
@@ -292,7 +377,16 @@ fn Controller.next_stage(self) -> Size {
 }
 
 fn Controller.start_greens(edit self) {
+  proved require @turn_can_go_on()
+  claim @has_decided() and @keeps_requests_of(old self)
+  claim every movement in 0..@demands.size {
+    if (old self).signals.has_open(movement) { @signals.has_open(movement) }
+  }
+
   for movement in 0..@demands.size {
+    invariant every done in 0..movement { @start_can_wait(@demands[done]) }
+    invariant @turn_can_go_on()
+
     if @demands[movement].is_due and @signals.try_start(movement) {
       start = @signals.now + @signals.plan.timings[movement].red_yellow
       edit demand = @demands[movement]

@@ -158,3 +158,72 @@ test "under any table of conflicts, a failed detector's movement keeps getting g
     controller.advance()
   }
 }
+
+data Times {
+  is_crossing: Bool,
+  red_yellow: Brief,
+  min_green: Tenths,
+  extra_green: Brief,
+  flashing: Brief,
+  yellow: Brief,
+}
+
+type Brief = Seconds where 0 <= it <= 6
+type AnyTimes = List<Times> where 2 <= it.size <= 7
+type Periods = List<(List<Reading>, Tenths)> where it.size <= 8
+
+fn Times.timing(self) -> Timing {
+  min_green = Seconds.units(@min_green)
+  Timing {
+    kind: if @is_crossing { :crossing } else { :approach },
+    red_yellow: @red_yellow,
+    min_green,
+    max_green: min_green + @extra_green,
+    flashing: @flashing,
+    yellow: @yellow,
+  }
+}
+
+// This looks at the lamps, and its limit is tighter than the proved one, since it has each stage's
+// own times.
+test "with any times, a failed detector's lamp is green again within a turn of each stage" (
+  times: AnyTimes,
+  conflicts: List<(u8, u8, Brief, Brief)>,
+  failed_at: u8,
+  periods: Periods,
+) {
+  timings = times.map(each => each.timing())
+  var clearances = Map<(Size, Size), Interval>()
+  for (first, second, there, back) in conflicts {
+    (a, b) = (Int(first) % times.size, Int(second) % times.size)
+    if a == b { continue }
+    clearances[(a, b)] = timings[a].yellow + there
+    clearances[(b, a)] = timings[b].yellow + back
+  }
+
+  // A change takes at most 6 s of flashing, 12 s of clearance and 6 s of red and yellow.
+  change: Seconds = 24.2
+  plan = Plan { timings, clearances }
+  var longest_greens = Map<Size, Seconds>()
+  for movement, stage in plan.stages() {
+    longest_greens[stage] = max(longest_greens.get(stage) else 0, timings[movement].max_green)
+  }
+
+  var limit = change
+  for _, green in longest_greens { limit += change + green }
+
+  failed = Int(failed_at) % times.size
+  var controller = Controller.new(plan, 3), last_green: Seconds = 0
+  while controller.signals.now < 2 * limit {
+    for (given, tenths) in periods + [([], 1)] {
+      var readings = List.filled_by(times.size, movement => given.get(movement) else pulse)
+      readings[failed] = fault
+      for _ in 0..tenths {
+        controller.decide(readings)
+        if controller.signals.aspect(failed) == :green { last_green = controller.signals.now }
+        expect controller.signals.now - last_green <= limit
+        controller.advance()
+      }
+    }
+  }
+}

@@ -132,6 +132,12 @@ fn Signals.is_clear_of(self, ending: Size, starting: Size, start: Seconds) -> Bo
   green.ending is some(end) and end.at + clearance <= start
 }
 
+pub spec fn Signals.is_back_at_red(self, movement: Int) -> Bool {
+  green = @last_of(movement) else return true
+  timing = @plan.timings.get(movement) else return false
+  green.ending is some(ending) and ending.at.units + timing.yellow.units <= @now.units
+}
+
 // Shows red and yellow now, and green after that. Returns false if it's too early to be safe.
 pub fn Signals.try_start(edit self, movement: Size) -> Bool {
   claim if result { @is_open(movement) } else { @greens == old @greens }
@@ -142,6 +148,15 @@ pub fn Signals.try_start(edit self, movement: Size) -> Bool {
     @greens == old @greens + [wanted]
   } else {
     @aspect(movement) != :red or any green in @greens { not leaves_room(@plan, green, wanted) }
+  }
+
+  // The same two claims, in terms of each movement's latest green.
+  claim every other in 0..@plan.timings.size {
+    @last_of(other) == if result and other == movement { wanted } else { (old self).last_of(other) }
+  }
+
+  claim result or not @is_back_at_red(movement) or any other in 0..@plan.timings.size {
+    other != movement and @last_of(other) is some(green) and not leaves_room(@plan, green, wanted)
   }
 
   start = @now + @plan.timings[movement].red_yellow
@@ -165,7 +180,14 @@ pub fn Signals.end(edit self, movement: Size, reason: Reason) {
   claim @latest_green(movement)?.ending is some(ending)
     and ending.at >= @now + @plan.timings[movement].flashing
 
-  // Nothing else changes.
+  // Nor is it put off beyond the minimum, and nothing else changes.
+  claim (old self).last_of(movement) is some(before)
+    and @last_of(movement) is some(after)
+    and after.start == before.start
+    and after.ending is some(ending)
+    and ending.at
+      == max(@now, before.start + @plan.timings[movement].min_green)
+        + @plan.timings[movement].flashing
   claim every other in 0..@plan.timings.size {
     other == movement or @last_of(other) == (old self).last_of(other)
   }

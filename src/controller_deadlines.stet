@@ -1,0 +1,102 @@
+// Why no request waits for longer than `longest_wait`. Each step toward its green has a deadline,
+// and `decide` takes that step before the clock can move past it. All times here are in ticks.
+part of controller
+
+// Movements that conflict are in different stages, and only the current stage has greens.
+spec fn Controller.keeps_to_stages(self) -> Bool {
+  @stage < waits.stage_count(@stages)
+    and (every pair, _ in @signals.plan.clearances { @stages.get(pair.0) != @stages.get(pair.1) })
+    and every movement, demand in @demands {
+      (not demand.is_due or @stages.get(movement) == @stage)
+        and (not @signals.has_open(movement)
+          or (@stages.get(movement) == @stage
+            and not demand.is_due
+            and demand.requested_at is none))
+    }
+}
+
+// How many turns may begin before this movement's, counting its own.
+spec fn Controller.turns_away(self, movement: Int) -> Int {
+  ahead = (@stages.get(movement) else 0) - @stage
+  if ahead > 0 { ahead } else { ahead + waits.stage_count(@stages) }
+}
+
+// The moment by which a movement that's due had been given its turn.
+spec fn Controller.due_by(self, demand: Demand) -> Int {
+  at = demand.requested_at else return @turn_given_at.units
+  min(@turn_given_at.units, at.units + waits.longest_cycle(@signals.plan, @stages))
+}
+
+// Says whether the movement has no green, apart from one that was told to end by this moment.
+spec fn has_ended_by(signals: Signals, movement: Int, moment: Int) -> Bool {
+  green = signals.last_of(movement) else return true
+  timing = signals.plan.timings.get(movement) else return false
+  green.ending is some(ending) and ending.at.units <= moment + timing.flashing.units
+}
+
+// A green starts once the junction has cleared, and its flashing is never put off.
+spec fn Controller.greens_are_on_time(self) -> Bool {
+  cleared = @turn_given_at.units + waits.longest_change(@signals.plan)
+  every movement, timing in @signals.plan.timings {
+    if @signals.last_of(movement) is some(green) and green.ending is none {
+      green.start.units <= cleared + timing.red_yellow.units
+    } else {
+      has_ended_by(@signals, movement, @signals.now.units)
+    }
+  }
+}
+
+// A movement that's due waits only for greens that had been ended when it got its turn.
+spec fn Controller.starts_are_on_time(self) -> Bool {
+  every movement, demand in @demands {
+    if demand.is_due {
+      @signals.now.units <= @due_by(demand) + waits.longest_change(@signals.plan)
+        and every other, stage in @stages {
+          if other == movement or stage != @stage { has_ended_by(@signals, other, @due_by(demand)) }
+        }
+    }
+  }
+}
+
+// Any other request has time left for each turn that may come before its own.
+spec fn Controller.requests_are_on_time(self) -> Bool {
+  turn = waits.longest_turn(@signals.plan)
+  every movement, demand in @demands {
+    if demand.requested_at is some(at) {
+      at <= @signals.now
+        and (demand.is_due
+          or @turn_given_at.units + @turns_away(movement) * turn
+            <= at.units + waits.longest_cycle(@signals.plan, @stages))
+    }
+  }
+}
+
+// While nobody else is waiting, the current stage is given its turn again at each tick.
+spec fn Controller.turn_is_on_time(self) -> Bool {
+  given = @turn_given_at.units
+  given <= @signals.now.units <= given + waits.longest_turn(@signals.plan)
+    and (@signals.now.units <= given + 1 or @has_rival_since(given + 1))
+}
+
+spec fn Controller.turn_can_go_on(self) -> Bool {
+  given = @turn_given_at.units
+  @signals.now.units < given + waits.longest_turn(@signals.plan)
+    and (@signals.now.units == given or @has_rival_since(given + 1))
+}
+
+spec fn Controller.start_can_wait(self, demand: Demand) -> Bool {
+  not demand.is_due or @signals.now.units < @due_by(demand) + waits.longest_change(@signals.plan)
+}
+
+spec fn Controller.greens_can_go_on(self) -> Bool {
+  every movement in 0..@demands.size {
+    if @signals.has_open(movement) {
+      @signals.now.units < @turn_given_at.units + waits.longest_turn(@signals.plan)
+    }
+  }
+}
+
+// Says whether all that had to be done at this tick has been.
+pub spec fn Controller.has_decided(self) -> Bool {
+  @turn_can_go_on() and every demand in @demands { @start_can_wait(demand) }
+}
