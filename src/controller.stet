@@ -4,7 +4,7 @@ part controller_deadlines
 
 import ./plan { Plan, Timing }
 import ./seconds { Interval, Seconds }
-import ./signals { Reason, Signals }
+import ./signals { Reason, Signals, an_open_green_serves, service_is_kept }
 import ./waits
 
 // A queue is taken to have gone once the loop at the stop line has been empty for this long.
@@ -49,7 +49,11 @@ pub type Controller {
   claim @requests_are_on_time()
   claim @turn_is_on_time()
 
+  claim every method { @signals.follows(old @signals) and @stages == old @stages }
+
 pub fn Controller.new(plan: Plan, extension: Interval) -> Controller {
+  claim result.stages == plan.stages()
+
   demands = List.filled(plan.size(), Demand {})
   Controller { signals: Signals.new(plan), demands, extension, stages: plan.stages() }
 }
@@ -108,6 +112,12 @@ pub fn Controller.decide(edit self, readings: [Reading]) {
     if asks_for_green(reading, old @signals, movement) { @is_in_hand(movement) }
   }
 
+  claim every movement, reading in readings {
+    if reading.has_fault and (old self).has_served(movement) { @has_served(movement) }
+  } by {
+    deciding_keeps_serving(old self, self, movement)
+  }
+
   claim @has_decided()
 
   @extend_greens(readings)
@@ -119,6 +129,9 @@ pub fn Controller.decide(edit self, readings: [Reading]) {
 
 pub fn Controller.advance(edit self) {
   proved require @has_decided()
+  claim every movement in 0..@demands.size {
+    if (old self).has_served(movement) and (old self).is_in_hand(movement) { @has_served(movement) }
+  }
 
   @signals.advance()
 }
@@ -126,6 +139,7 @@ pub fn Controller.advance(edit self) {
 // Stops the run, and returns its record.
 pub fn Controller.finish(take self) -> Signals {
   claim every green in result.greens { green.ending is not none }
+  claim result.follows(old @signals)
 
   var signals = take @signals
   signals.end_all()

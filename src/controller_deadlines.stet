@@ -100,3 +100,31 @@ spec fn Controller.greens_can_go_on(self) -> Bool {
 pub spec fn Controller.has_decided(self) -> Bool {
   @turn_can_go_on() and every demand in @demands { @start_can_wait(demand) }
 }
+
+// From a request until the lamp is green.
+pub spec fn wait_for_green(plan: Plan, stages: [Size], movement: Int) -> Int {
+  waits.longest_wait(plan, stages) + (plan.timings.get(movement)?.red_yellow.units else 0)
+}
+
+// Says whether the movement was served in time at every moment before its present request.
+pub spec fn Controller.has_served(self, movement: Int) -> Bool {
+  until = @requested_at(movement) else @signals.now
+  @signals.serves_until(movement, until.units, wait_for_green(@signals.plan, @stages, movement))
+}
+
+// A movement that always has a green or a request is always served in time.
+pub proof fn deciding_keeps_serving(before: Controller, after: Controller, movement: Size) {
+  require movement < before.demands.size, before.has_served(movement)
+  require identical(after.signals.plan, before.signals.plan), after.stages == before.stages
+  require after.signals.follows(before.signals), after.signals.now == before.signals.now
+  require after.keeps_requests_of(before), after.is_in_hand(movement)
+
+  claim after.has_served(movement)
+
+  wait = wait_for_green(before.signals.plan, before.stages, movement)
+  until = (before.requested_at(movement) else before.signals.now).units
+  service_is_kept(before.signals, after.signals, movement, until, wait)
+  if after.signals.has_open(movement) {
+    an_open_green_serves(after.signals, movement, until, after.signals.now.units, wait)
+  }
+}

@@ -37,6 +37,14 @@ pub type Signals {
     keeps_record(old @greens, @greens) and identical(@plan, old @plan)
   }
 
+  claim every method { @follows(old self) }
+
+  // A green is granted only a red and yellow ahead of its start.
+  claim every green in @greens {
+    @plan.timings.get(green.movement) is some(timing)
+      and green.start.units <= @now.units + timing.red_yellow.units
+  }
+
   claim @latest.size == @plan.timings.size
   claim every movement, position in @latest {
     if position is some(at) { at < @greens.size and @greens[at].movement == movement }
@@ -64,6 +72,55 @@ spec fn keeps_record(before: [Green], after: [Green]) -> Bool {
       and after[at].start == green.start
       and (green.ending is none or after[at].ending == green.ending)
   }
+}
+
+// Says whether these signals carry on from the earlier ones, with no green cut short in hindsight.
+pub spec fn Signals.follows(self, before: Signals) -> Bool {
+  before.now <= @now and keeps_record(before.greens, @greens) and every at, green in before.greens {
+    if green.ending is none and @greens[at].ending is some(ending) { before.now <= ending.at }
+  }
+}
+
+// Says whether the movement is green at this moment, or will be within `wait`. Both are in ticks.
+pub spec fn Signals.serves(self, movement: Int, moment: Int, wait: Int) -> Bool {
+  any green in @greens {
+    green.movement == movement
+      and green.start.units <= moment + wait
+      and (green.ending is none or (green.ending is some(ending) and moment < ending.at.units))
+  }
+}
+
+pub spec fn Signals.serves_until(self, movement: Int, until: Int, wait: Int) -> Bool {
+  every moment in 0..until { @serves(movement, moment, wait) }
+}
+
+pub proof fn service_is_kept(
+  before: Signals,
+  after: Signals,
+  movement: Int,
+  until: Int,
+  wait: Int,
+) {
+  require after.follows(before),
+    until <= before.now.units,
+    before.serves_until(movement, until, wait)
+
+  claim after.serves_until(movement, until, wait)
+}
+
+pub proof fn an_open_green_serves(
+  signals: Signals,
+  movement: Int,
+  from: Int,
+  until: Int,
+  wait: Int,
+) {
+  require signals.serves_until(movement, from, wait)
+  require signals.last_of(movement) is some(green)
+    and green.ending is none
+    and green.start.units <= from + wait
+
+  claim signals.serves_until(movement, until, wait)
 }
 
 pub fn Signals.new(take plan: Plan) -> Signals {

@@ -1,6 +1,6 @@
 // One run: the traffic and the controller take turns, a tick at a time.
 import random
-import ./controller { Controller, Reading }
+import ./controller { Controller, Reading, wait_for_green }
 import ./crossing { Crossing, everyone_has_come }
 import ./junction { Junction, Placement, Traffic }
 import ./lane { Lane, arrival_seed }
@@ -56,6 +56,12 @@ pub fn simulate_trial(junction: Junction, trial: Trial, conditions: Conditions) 
   claim identical(result.signals.plan, junction.plan)
   claim every green in result.signals.greens { green.ending is not none }
 
+  // At every moment until near the end, a failed detector's movement is green or soon will be.
+  claim if trial.failed is some(movement) and junction.plan.stages() returns stages {
+    wait = wait_for_green(junction.plan, stages, movement)
+    result.signals.serves_until(movement, conditions.duration.units - wait, wait)
+  }
+
   // The trial has no say in the traffic.
   claim result.tallies.size == junction.movements.size
   claim every at, movement in junction.movements {
@@ -69,6 +75,7 @@ pub fn simulate_trial(junction: Junction, trial: Trial, conditions: Conditions) 
   var readings = List.filled(streams.size, Reading {})
   while controller.signals.now < conditions.duration {
     invariant 0 <= controller.signals.now <= max(conditions.duration, 0)
+    invariant if trial.failed is some(movement) { controller.has_served(movement) }
     invariant streams.size == junction.movements.size
     invariant every at, stream in streams {
       stream.carries(
