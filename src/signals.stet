@@ -51,6 +51,13 @@ pub type Signals {
   }
   claim every at, green in @greens { @latest[green.movement] is some(last) and at <= last }
 
+  // A movement's next green never cuts into its last one's yellow.
+  claim every at, green in @greens {
+    @latest[green.movement] == at
+      or (green.ending is some(ending)
+        and ending.at.units + @plan.timings[green.movement].yellow.units <= @now.units)
+  }
+
 spec fn leaves_room(plan: Plan, earlier: Green, later: Green) -> Bool {
   if earlier.movement == later.movement {
     return earlier.ending is some(ending) and ending.at <= later.start
@@ -160,6 +167,25 @@ pub fn Signals.aspect(self, movement: Size) -> Aspect {
       green.movement == movement
         and green.start <= @now
         and (green.ending is none or (green.ending is some(ending) and @now < ending.at))
+    }
+  }
+
+  // And each recorded green is shown in full: steady, then flashing, then its whole yellow.
+  claim every green in @greens {
+    if green.movement == movement and green.start <= @now {
+      timing = @plan.timings[movement]
+      if green.ending is some(ending) {
+        left = ending.at.units - @now.units
+        if left > timing.flashing.units {
+          result == :green
+        } else if left > 0 {
+          result == :flashing_green
+        } else if -left < timing.yellow.units {
+          result == :yellow
+        }
+      } else {
+        result == :green
+      }
     }
   }
 

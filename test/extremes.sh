@@ -38,6 +38,21 @@ PYTHON
 "$PROGRAM" run junction.json --placement ends --extension 3600 --duration 2h --greens > greens.csv
 python3 "$here/check_greens.py" junction.json greens.csv
 
+# Clearances of over a minute are kept as well.
+python3 - > slow.json <<'PYTHON'
+import json
+
+with open("junction.json") as file:
+    junction = json.load(file)
+for row in junction["clearances"].values():
+    for name in row:
+        row[name] *= 13
+print(json.dumps(junction))
+PYTHON
+
+"$PROGRAM" run slow.json --placement ends --extension 0 --duration 2h --greens > greens.csv
+python3 "$here/check_greens.py" slow.json greens.csv
+
 # There's a heading, and for each extension, a working run and 24 with a failure.
 "$PROGRAM" compare junction.json --duration 5m --csv > runs.csv
 test "$(wc -l < runs.csv)" -eq 51
