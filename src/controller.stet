@@ -4,7 +4,7 @@ part controller_deadlines
 
 import ./plan { Plan, Timing }
 import ./seconds { Interval, Seconds }
-import ./signals { Reason, Signals, an_open_green_serves, service_is_kept }
+import ./signals { Reason, Signals }
 import ./waits
 
 // A queue is taken to have gone once the loop at the stop line has been empty for this long.
@@ -42,7 +42,7 @@ pub type Controller {
     }
   }
 
-  // These are the reasons why.
+  // These are the reasons why, and controller_deadlines.stet explains them.
   claim @keeps_to_stages()
   claim @greens_are_on_time()
   claim @starts_are_on_time()
@@ -62,6 +62,7 @@ pub spec fn Controller.requested_at(self, movement: Int) -> Seconds? {
   @demands.get(movement)?.requested_at
 }
 
+// Says whether the movement has a green or a request for one.
 pub spec fn Controller.is_in_hand(self, movement: Int) -> Bool {
   @requested_at(movement) is not none or @signals.has_open(movement)
 }
@@ -112,6 +113,7 @@ pub fn Controller.decide(edit self, readings: [Reading]) {
     if asks_for_green(reading, old @signals, movement) { @is_in_hand(movement) }
   }
 
+  // So a failed detector's movement goes on being served in time.
   claim every movement, reading in readings {
     if reading.has_fault and (old self).has_served(movement) { @has_served(movement) }
   } by {
@@ -127,6 +129,7 @@ pub fn Controller.decide(edit self, readings: [Reading]) {
   @start_greens()
 }
 
+// Each tick needs its own decision, or a deadline could pass with nothing done.
 pub fn Controller.advance(edit self) {
   proved require @has_decided()
   claim every movement in 0..@demands.size {
@@ -266,17 +269,9 @@ fn Controller.end_greens(edit self, readings: [Reading]) {
   is_stage_held = any movement, reading in readings { @hold(movement, reading) is not none }
   prove is_stage_held == any movement, reading in readings { @wants_more_green(movement, reading) }
   for movement, reading in readings {
-    invariant every done in 0..movement {
-      if (old self).signals.has_open(done) {
-        @signals.last_of(done)?.ending?.reason == (old self).due_reason(readings, done)
-      }
-    }
-
     invariant every later in movement..readings.size {
       @signals.last_of(later) == (old self).signals.last_of(later)
     }
-
-    invariant @signals.now == (old self).signals.now
 
     green = @signals.latest_green(movement) else continue
     if green.ending is not none { continue }
@@ -351,6 +346,9 @@ fn Controller.give_turns(edit self) {
   // When a stage gets its turn, all of its approaches go, but a crossing goes only if it was asked
   // for. Later requests in that stage are served at once only while nobody else is waiting.
   for movement, timing in @signals.plan.timings {
+    // Only the current stage's movements become due, and none of those is green.
+    invariant @keeps_to_stages()
+
     if @stages[movement] != @stage { continue }
     edit demand = @demands[movement]
     if demand.requested_at is not none or (not is_unopposed and timing.kind == :approach) {
@@ -372,6 +370,7 @@ fn Controller.next_stage(self) -> Size {
   }
 
   claim if @has_rival() { result != @stage }
+  claim result < waits.stage_count(@stages)
 
   // No stage with a request is passed over.
   claim every movement, stage in @stages {

@@ -113,18 +113,11 @@ pub spec fn Controller.has_served(self, movement: Int) -> Bool {
 }
 
 // A movement that always has a green or a request is always served in time.
-pub proof fn deciding_keeps_serving(before: Controller, after: Controller, movement: Size) {
+proof fn deciding_keeps_serving(before: Controller, after: Controller, movement: Size) {
   require movement < before.demands.size, before.has_served(movement)
   require identical(after.signals.plan, before.signals.plan), after.stages == before.stages
   require after.signals.follows(before.signals), after.signals.now == before.signals.now
   require after.keeps_requests_of(before), after.is_in_hand(movement)
 
   claim after.has_served(movement)
-
-  wait = wait_for_green(before.signals.plan, before.stages, movement)
-  until = (before.requested_at(movement) else before.signals.now).units
-  service_is_kept(before.signals, after.signals, movement, until, wait)
-  if after.signals.has_open(movement) {
-    an_open_green_serves(after.signals, movement, until, after.signals.now.units, wait)
-  }
 }

@@ -35,15 +35,6 @@ pub spec fn Footpath.arrivals_in(self, seed: random.Rng, ticks: Int) -> Int {
   arrivals(seed, @per_hour, ticks).count + @requests_at.count(at => at.units < ticks)
 }
 
-pub proof fn everyone_has_come(crossing: Crossing) {
-  claim crossing.arrived == crossing.footpath.arrivals_in(crossing.seed, crossing.ticks.count)
-
-  listed = crossing.footpath.requests_at
-  done = crossing.next_request
-  prove listed[..done].count(at => at.units < crossing.ticks.count) == done
-  prove listed[done..].count(at => at.units < crossing.ticks.count) == 0
-}
-
 pub fn Crossing.new(take footpath: Footpath, take rng: random.Rng) -> Crossing {
   claim identical(result.footpath, old footpath)
   claim identical(result.seed, old rng) and result.ticks.count == 0

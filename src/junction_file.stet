@@ -197,7 +197,6 @@ pub fn parse(source: [u8]) -> Junction {
 
   for done, entry in file.crossings {
     invariant movements.map(movement => movement.name) == names[..file.approaches.size + done]
-    invariant every at, approach in file.approaches { file.has_road_of(approach, movements[at]) }
 
     requests_at = entry.requests_at.map(at => Seconds(at)).sorted()
     footpath = Footpath { per_hour: entry.per_hour, requests_at }
@@ -366,7 +365,6 @@ proof fn shortest_is_in_row(
 
     if shortest is some(time) {
       prove every _, other in row { time <= other }
-      prove any _, given in row { given == time }
     }
 
     if row.size > 0 { prove row.has(row.entry_list()[0].key) }

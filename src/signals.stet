@@ -101,35 +101,6 @@ pub spec fn Signals.serves_until(self, movement: Int, until: Int, wait: Int) -> 
   every moment in 0..until { @serves(movement, moment, wait) }
 }
 
-pub proof fn service_is_kept(
-  before: Signals,
-  after: Signals,
-  movement: Int,
-  until: Int,
-  wait: Int,
-) {
-  require after.follows(before),
-    until <= before.now.units,
-    before.serves_until(movement, until, wait)
-
-  claim after.serves_until(movement, until, wait)
-}
-
-pub proof fn an_open_green_serves(
-  signals: Signals,
-  movement: Int,
-  from: Int,
-  until: Int,
-  wait: Int,
-) {
-  require signals.serves_until(movement, from, wait)
-  require signals.last_of(movement) is some(green)
-    and green.ending is none
-    and green.start.units <= from + wait
-
-  claim signals.serves_until(movement, until, wait)
-}
-
 pub fn Signals.new(take plan: Plan) -> Signals {
   claim result.greens.is_empty() and identical(result.plan, old plan)
 
@@ -233,7 +204,7 @@ pub fn Signals.try_start(edit self, movement: Size) -> Bool {
     @aspect(movement) != :red or any green in @greens { not leaves_room(@plan, green, wanted) }
   }
 
-  // The same two claims, in terms of each movement's latest green.
+  // The same again, in terms of each movement's latest green.
   claim every other in 0..@plan.timings.size {
     @last_of(other) == if result and other == movement { wanted } else { (old self).last_of(other) }
   }

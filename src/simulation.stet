@@ -1,7 +1,7 @@
 // One run: the traffic and the controller take turns, a tick at a time.
 import random
 import ./controller { Controller, Reading, wait_for_green }
-import ./crossing { Crossing, everyone_has_come }
+import ./crossing { Crossing }
 import ./junction { Junction, Placement, Traffic }
 import ./lane { Lane, arrival_seed }
 import ./plan { Kind }
@@ -135,8 +135,6 @@ fn Stream.tally(self) -> Tally {
       and identical(result.trapped, lane.trapped)
     :crossing(crossing) => result.kind == :crossing
       and result.arrived == crossing.footpath.arrivals_in(crossing.seed, crossing.ticks.count)
-  } by {
-    if self is :crossing(crossing) { everyone_has_come(crossing) }
   }
 
   match self {
