@@ -27,7 +27,8 @@ test "a score has all of the approaches, and keeps people's waits apart" {
 }
 
 test "each score is that of its own trial, run alone" {
-  junction = Junction { ..junction_file.parse(example), extensions: [1.5, 4] }
+  extensions: List<Interval> = each([1.5, 4], [0, 3600])
+  junction = Junction { ..junction_file.parse(example), extensions }
   candidates = compare(junction, ten_minutes)
   expect candidates.size == 6
   expect candidates.map(one => (one.working.trapped, one.working.vehicle_delay else 0)).is_sorted()

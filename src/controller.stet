@@ -52,7 +52,7 @@ pub type Controller {
   claim every method { @signals.follows(old @signals) and @stages == old @stages }
 
 pub fn Controller.new(plan: Plan, extension: Interval) -> Controller {
-  claim result.stages == plan.stages()
+  claim result.stages == plan.stages() and result.extension == extension
 
   demands = List.filled(plan.size(), Demand {})
   Controller { signals: Signals.new(plan), demands, extension, stages: plan.stages() }

@@ -36,7 +36,7 @@ pub type Lane {
   pub readonly road: Road,
   pub readonly seed: ProofOnly<random.Rng>,
   pub readonly ticks: ProofOnly<Ticks> = proof_only(Ticks { count: 0 }),
-  detectors: List<F64>,
+  pub readonly detectors: List<F64>,
   // Arrivals and drivers are drawn apart, so that the signals can't change who comes, or when.
   arrival_rng: random.Rng,
   driver_rng: random.Rng,
@@ -84,7 +84,8 @@ spec fn driver_seed(seed: random.Rng) -> random.Rng {
 }
 
 pub fn Lane.new(road: Road, take detectors: List<F64>, take rng: random.Rng) -> Lane {
-  claim identical(result.road, road) and result.trapped.is_empty()
+  claim identical(result.road, road) and identical(result.detectors, old detectors)
+  claim result.trapped.is_empty()
   claim identical(result.seed, old rng) and result.ticks.count == 0
 
   spec seed = rng

@@ -147,6 +147,16 @@ test "the same drivers come at the same moments, however long the backlog gets" 
 
 type Tenths = Int where 1 <= it <= 200
 
+test "everyone in a long queue is delayed, on the road or not" {
+  var lane = Lane.new(Road { ..main_road, per_hour: 3600.0, length: 2050.0 }, [], random.new(1))
+  _ = lane.show(:red, 0, 1200)
+  delay = lane.delay
+  expect lane.vehicles.size > 280 and lane.backlog > 800  // Each takes a little over 7 m.
+
+  _ = lane.step(:red, 1200)
+  expect ((lane.delay - delay) / step_time - F64(lane.arrived)).abs() < 0.001
+}
+
 // The lane adds up delay from speeds. This works it out from when each came and how far they got.
 test "under any signals, the delay is everyone's time less the time that their distance needed" (
   seed: u8,

@@ -110,6 +110,17 @@ test "a run and a comparison meet the same traffic, which only the seed changes"
   })
 }
 
+test "a run tries just what its options say" with scenarios {
+  extension: Interval = each(0, 1.5, 30)
+  junction = junction_file.parse(example)
+  trial = Trial { placement: junction.placements[2], extension, failed: 3 }
+  outcome = simulate_trial(junction, trial, Conditions { duration: 600, seed: 5 })
+  with_tool(() => {
+    options = "--placement pair --extension {extension} --failed walk --duration 10m --seed 5"
+    expect run_command("run b1.json {options}").stdout == run_report.summary(junction, outcome)
+  })
+}
+
 test "bad input is refused" with scenarios {
   with_tool(() => {
     expect run_command("run x.json --placement far --extension 2")

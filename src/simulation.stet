@@ -70,6 +70,10 @@ pub fn simulate_trial(junction: Junction, trial: Trial, conditions: Conditions) 
       == expected_arrivals(movement.traffic, seed, max(conditions.duration.units, 0))
   }
 
+  // What's tried is the trial's own extension time, and each approach's own detectors.
+  claim before Controller.new(_, extension) { extension == trial.extension }
+  claim before new_streams(_, placement, _) { identical(placement, trial.placement) }
+
   var controller = Controller.new(junction.plan, trial.extension)
   var streams = new_streams(junction, trial.placement, conditions.seed)
   var readings = List.filled(streams.size, Reading {})
@@ -109,6 +113,10 @@ fn new_streams(junction: Junction, placement: Placement, seed: Int) -> List<Stre
     stream.carries(junction.movements[at].traffic, random.stream(seed, at), 0)
   }
 
+  claim every at, stream in result {
+    if stream is :lane(lane) { identical(lane.detectors, placement.detectors[at]) }
+  }
+
   List.filled_by(junction.movements.size, movement => {
     rng = random.stream(seed, movement)
     match junction.movements[movement].traffic {
@@ -131,10 +139,13 @@ fn Stream.tally(self) -> Tally {
   claim match self {
     :lane(lane) => result.kind == :approach
       and result.arrived == expected_arrivals(:vehicles(lane.road), lane.seed, lane.ticks.count)
+      and result.unfinished == lane.arrived - lane.departed
       and identical(result.delay, lane.delay)
       and identical(result.trapped, lane.trapped)
     :crossing(crossing) => result.kind == :crossing
       and result.arrived == crossing.footpath.arrivals_in(crossing.seed, crossing.ticks.count)
+      and result.unfinished == crossing.waiting
+      and identical(result.delay, F64(crossing.delay.units) / 10.0)
   }
 
   match self {

@@ -107,3 +107,8 @@ test "a mean delay counts everyone once, however busy their movement" {
   expect mean_delay([busy, quiet]) == 12.1
   expect mean_delay([Tally { ..quiet, arrived: 0, delay: 0.0 }]) is none
 }
+
+test "a mean delay has no upper limit" (minutes: u16) {
+  jammed = Tally { kind: :approach, arrived: 4, unfinished: 4, delay: 240.0 * F64(minutes) }
+  expect mean_delay([jammed]) == Seconds.units(600 * Int(minutes))
+}
