@@ -31,6 +31,7 @@
   first. One that reaches it with no traffic of its own records `gap`.
 - `min_green`, `max_green` and a crossing's `green` are steady green. The flashing comes on top, and
   a green's listed end is the end of its flashing.
+- A maximum is counted from the start of the green, if another stage was already waiting by then.
 - The loop at the stop line stops holding a green once it has been empty for 2 s.
 - A failure lasts for the whole run, and has the same effect whichever of a movement's detectors it's
   in. A crossing's button can fail too, and the crossing then gets its fixed time at every turn.
@@ -40,7 +41,8 @@
   speed up at 2 m/s², arrive at random, never overtake and don't slow down to turn.
 - A driver who can't stop comfortably drives on, even through the red. Whether they can clear the
   junction allows for speeding up to their own cruising speed, and ignores the vehicle ahead.
-- A driver who has already chosen to stop at the flashing green isn't trapped.
+- A driver who is over the stop line, or has already chosen to stop at the flashing green, isn't
+  trapped.
 - Delay is the mean time lost against each driver's cruising speed, until 150 m past the stop line.
   It includes the time lost so far by those who are unfinished when the run stops.
 - People start to cross only on steady green. Their wait is shown apart from the vehicles' delay, and

@@ -76,19 +76,51 @@ approach stays green while no other stage is waiting.
 | `end_of_run` | It was still going when the run stopped |
 
 ## What's proved, and what's tested
-**Proved,** for any table of conflicts and any detector readings:
+**Proved of any file that's accepted,** starting from its decoded JSON:
+- The signal plan has a conflict just where the file has one, with exactly the file's clearance. Its
+  greens and yellows are the file's too.
+- Each approach has the file's traffic rate, drivers, yellow and width. The time by which its drivers
+  have to be out is the shortest clearance in its row.
+
+**Proved of the signals,** for any plan and any detector readings:
 - Conflicting movements are never green together, nor is one green during the other's yellow.
 - No green starts before the clearance time after each conflicting green is over, and none is
-  shorter than its minimum.
+  shorter than its minimum. The lamps show each recorded green in full, and its whole yellow.
 - Every green of a finished run has exactly one recorded reason, which is never replaced.
-- After each decision, a movement that reports a failed detector has a green or a request for one.
-  Only a green clears a request, and the choice of the next stage passes over none that has one.
+- The controller ends a green just when the table above says, and records that reason. The maximum
+  is counted from the oldest request of another stage. How long the detectors go on extending a green
+  is only tested.
+- A failed detector, a pulse, or a vehicle on the loop at a red leaves its movement with a green or a
+  request for one. Only a green clears a request. The next stage has a request, and none that has
+  one is passed over.
+- A request is granted within one turn for each stage, and one more change. A *change* is the plan's
+  longest flashing plus its longest clearance or yellow. A *turn* is a change, the longest red and
+  yellow with its maximum green, and 0.2 s. For the example, that comes to 133.4 s.
+- All through a run, a movement with a failed detector never goes without a green for longer than
+  that and its red and yellow.
+
+**Proved of the traffic:**
+- When vehicles and people come, and who drives each vehicle, depend only on the junction and the
+  seed. The placement, the extension time, a failure and the signals can't change them.
 - Every vehicle that has arrived is counted as waiting to enter, on the road or gone.
+- As a lane is shown a yellow, it counts each driver who can neither stop comfortably nor clear the
+  junction, and nobody else. That leaves out those who are over the line, or have already chosen to
+  stop, which they can do only while it's comfortable. A comparison's score adds up all of a run's
+  counts. That the formulas for stopping and clearing match a moving vehicle is only tested.
+- At a crossing, everyone waits until a steady green, and all of that time is in its delay.
+
+The proofs are about calls that return, so they don't rule out a panic.
 
 **Checked as the file is read:** numbers are in range, each conflict is given in both directions,
 and no clearance is shorter than its yellow.
 
-**Only tested:** that a request is served within a bounded time; that a green ends at the right
-moment, for the right reason; how vehicles move, who counts as trapped and the delays; that every run
-meets the same traffic; and reading the file and printing the reports. The drivers are a model, which
-hasn't been calibrated against a real junction.
+**Only tested:**
+- Decoding the JSON and its defaults, that a valid file is accepted, and reading the detectors'
+  positions, the extension times and the crossings' requests.
+- How vehicles move, what the detectors see of them, and that each lane is shown its own signal. So
+  it's proved that an approach gets its greens, and only tested that its queue then leaves.
+- The vehicles' delay, which is compared with each one's time and distance, and the means.
+- That `compare` gives all of its runs the same seed and duration, and how it ranks them.
+- The options, and printing the reports.
+
+The drivers are a model, which hasn't been calibrated against a real junction.
