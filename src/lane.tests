@@ -87,6 +87,24 @@ test "a yellow counts all of the drivers that it traps" {
   expect lane.departed == 3
 }
 
+// The second driver would cover 96 m of free road during the yellow, and covers 80 m behind the
+// first. From 90 m they run the red, and from 70 m they're late out of a wide junction.
+test "a driver who's held up by a slower one is trapped too" {
+  (distance, junction_width) = each((90.0, 20.0), (70.0, 75.0))
+  var lane = lone(steady, distance - 37.0)
+  lane.road.deadlines.junction_width = junction_width
+  hasty = Driver { ..steady, cruising_speed: 28.0 }
+  lane.vehicles.push_back(Vehicle { driver: hasty, distance, speed: 20.0 })
+  lane.arrived += 1
+
+  _ = lane.show(:yellow, 0, 4)
+  ran_the_red = lane.vehicles[1].distance > 0.0
+  _ = lane.show(:red, 4, 7)
+  is_still_inside = lane.vehicles[1].distance > -junction_width - vehicle_length
+  expect not lane.vehicles[1].is_stopping and (ran_the_red or is_still_inside)
+  expect lane.trapped.values() == [1]
+}
+
 test "a driver who's over the line isn't trapped, even if they won't be out in time" {
   distance = each(-20.0, -9.0, -0.1, 0.0)
   var lane = lone(steady, distance)
