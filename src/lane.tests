@@ -15,6 +15,14 @@ const main_road = Road {
   deadlines: Deadlines { yellow: 4.0, clearance: 7.0, junction_width: 20.0 },
 }
 
+// These are the widest spreads that a junction's file may give.
+const anyone = Population {
+  speed: Spread { low: 5.0 / 3.6, high: 200.0 / 3.6 },
+  reaction: Spread { low: 0.2, high: 5.0 },
+  braking: Spread { low: 0.5, high: 10.0 },
+  heeding_share: 0.5,
+}
+
 // An empty road, apart from one driver who's cruising at this distance.
 fn lone(driver: Driver, distance: F64, detectors: List<F64> = []) -> Lane {
   var lane = Lane.new(Road { ..main_road, per_hour: 0.0 }, detectors, random.new(1))
@@ -211,14 +219,6 @@ test "under any signals, vehicles keep apart and never reverse" (
   seed: u8,
   spells: List<(Aspect, Tenths)>,
 ) {
-  // These are the widest spreads that a junction's file may give.
-  anyone = Population {
-    speed: Spread { low: 5.0 / 3.6, high: 200.0 / 3.6 },
-    reaction: Spread { low: 0.2, high: 5.0 },
-    braking: Spread { low: 0.5, high: 10.0 },
-    heeding_share: 0.5,
-  }
-
   road = Road { ..main_road, per_hour: 3600.0, length: 60.0, drivers: anyone }
   var lane = Lane.new(road, [], random.new(seed)), now: Seconds = 0
   for (aspect, tenths) in spells {
@@ -231,5 +231,65 @@ test "under any signals, vehicles keep apart and never reverse" (
         expect not vehicle.is_stopping or vehicle.distance >= 0.0
       }
     }
+  }
+}
+
+// Returns the numbers of the vehicles that pass this test. The first to arrive is number 0.
+fn Lane.numbers_where(self, is_wanted: fn(Vehicle) -> Bool) -> Set<Int> {
+  var numbers = Set<Int>()
+  for at, vehicle in @vehicles {
+    if is_wanted(vehicle) { numbers.add(@departed + at) }
+  }
+
+  numbers
+}
+
+type Brief = Seconds where 0 <= it <= 5
+type Width = Int where 0 <= it <= 100
+
+// This judges by what the vehicles go on to do, whatever is ahead of them.
+test "in any traffic, a yellow traps just those who can't stop and then don't clear" (
+  seed: u8,
+  is_anyone: Bool,
+  flashing: Brief,
+  extra_yellow: Brief,
+  all_red: Brief,
+  width: Width,
+) {
+  yellow = tick + extra_yellow
+  road = Road {
+    ..main_road,
+    drivers: if is_anyone { anyone } else { main_road.drivers },
+    flashing: to_float(flashing),
+    deadlines: Deadlines {
+      yellow: to_float(yellow),
+      clearance: to_float(yellow + all_red),
+      junction_width: F64(width),
+    },
+  }
+
+  var lane = Lane.new(road, [], random.new(seed)), start: Seconds = 0
+  for _ in 0..10 {
+    end = start + 40
+    _ = lane.show(:green, start, end - flashing) + lane.show(:flashing_green, end - flashing, end)
+    cannot_stop = lane.numbers_where(vehicle => {
+      vehicle.distance >= 0.0
+        and not vehicle.is_stopping
+        and not vehicle.driver.can_stop(vehicle.distance, vehicle.speed)
+    })
+
+    _ = lane.show(:yellow, end, end + yellow)
+    short_of_the_line = lane.numbers_where(vehicle => vehicle.distance > 0.0)
+    start = end + yellow + all_red
+    _ = lane.show(:red, end + yellow, start)
+    not_out = lane.numbers_where(vehicle => vehicle.distance > -F64(width) - vehicle_length)
+    late = cannot_stop.intersection(short_of_the_line.union(not_out))
+
+    // Someone who's slowed by the vehicle ahead may find that they can stop after all. Then we
+    // don't see how they, or those behind them, would have fared by driving on.
+    stopping = lane.numbers_where(vehicle => vehicle.is_stopping)
+    first_to_relent = cannot_stop.intersection(stopping).keys().min() else lane.arrived
+    seen_late = late.count(number => number < first_to_relent)
+    expect lane.trapped.get(end) is some(trapped) and seen_late <= trapped <= late.size
   }
 }
