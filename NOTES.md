@@ -40,7 +40,8 @@
 - Drivers' speeds, reactions and braking favor the middle of their ranges. Vehicles are 5 m long,
   speed up at 2 m/s², arrive at random, never overtake and don't slow down to turn.
 - A driver who can't stop comfortably drives on, even through the red. Whether they can clear the
-  junction allows for speeding up to their own cruising speed, and ignores the vehicle ahead.
+  junction allows for speeding up to their own cruising speed, and for being held up by the vehicle
+  ahead.
 - A driver who is over the stop line, or has already chosen to stop at the flashing green, isn't
   trapped.
 - Delay is the mean time lost against each driver's cruising speed, until 150 m past the stop line.

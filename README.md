@@ -16,11 +16,11 @@ Placement  Extension (s)  Trapped  Delay (s)  Crossing wait (s)  Max-outs
 pair                 4.0        0        9.1               29.6        47  *
 pair                 2.5        1        9.6               28.6         8
 far                  4.0        2        9.8               26.3         2
-far                  2.5        6       10.5               25.9         1
-pair                 1.5       14       11.1               25.1         2
+far                  2.5       10       10.5               25.9         1
+pair                 1.5       15       11.1               25.1         2
 near                 2.5       16       11.0               22.9         1
-near                 4.0       18       11.2               27.1         7
-near                 1.5       19       11.2               22.2         0
+near                 4.0       19       11.2               27.1         7
+near                 1.5       21       11.2               22.2         0
 far                  1.5       26       11.2               23.9         1
 
 * No other row is better on trapped drivers or on delay without being worse on the other.
@@ -29,13 +29,13 @@ With a failed detector on one movement: trapped / delay (s)
 Placement  Extension (s)       east       west      north       walk
 pair                 4.0   8 / 10.7   8 / 10.7   5 / 14.1   5 / 10.8
 pair                 2.5   8 / 10.7   8 / 10.7   3 / 15.3   2 / 11.8
-far                  4.0  12 / 10.7  12 / 10.7   3 / 15.8   4 / 12.0
-far                  2.5  14 / 10.7  14 / 10.7   8 / 16.9   9 / 13.3
-pair                 1.5  14 / 10.7  14 / 10.7   9 / 17.2  19 / 13.4
-near                 2.5  13 / 10.7  13 / 10.7  15 / 17.4  33 / 13.7
-near                 4.0  10 / 10.7  10 / 10.7  21 / 17.1  24 / 13.3
-near                 1.5  12 / 10.8  12 / 10.8  12 / 17.7  34 / 13.9
-far                  1.5  14 / 10.7  14 / 10.7  17 / 17.5  16 / 13.8
+far                  4.0  12 / 10.7  12 / 10.7   4 / 15.8   4 / 12.0
+far                  2.5  14 / 10.7  14 / 10.7  12 / 16.9  10 / 13.3
+pair                 1.5  14 / 10.7  14 / 10.7   9 / 17.2  22 / 13.4
+near                 2.5  15 / 10.7  15 / 10.7  17 / 17.4  36 / 13.7
+near                 4.0  11 / 10.7  11 / 10.7  21 / 17.1  25 / 13.3
+near                 1.5  13 / 10.8  13 / 10.8  15 / 17.7  35 / 13.9
+far                  1.5  14 / 10.7  14 / 10.7  17 / 17.5  18 / 13.8
 ```
 
 Each run simulates 8 hours, or as long as `--duration 24h` says. A count of n trapped drivers varies
@@ -106,7 +106,8 @@ approach stays green while no other stage is waiting.
 - As a lane is shown a yellow, it counts each driver who can neither stop comfortably nor clear the
   junction, and nobody else. That leaves out those who are over the line, or have already chosen to
   stop, which they can do only while it's comfortable. A comparison's score adds up all of a run's
-  counts. That the formulas for stopping and clearing match a moving vehicle is only tested.
+  counts. Where a driver would get to by driving on is found by playing the yellow out. That, and
+  the formula for stopping, are only tested, against what the vehicles go on to do.
 - At a crossing, everyone waits until a steady green, and all of that time is in its delay.
 
 The proofs are about calls that return, so they don't rule out a panic.

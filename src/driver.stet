@@ -61,10 +61,13 @@ pub data Deadlines {
   junction_width: F64,
 }
 
-pub fn Driver.can_clear(self, distance: F64, speed: F64, deadlines: Deadlines) -> Bool {
-  if @reach(speed, deadlines.yellow) < distance { return false }
-  clearance = deadlines.clearance else return true
-  @reach(speed, clearance) >= distance + deadlines.junction_width + vehicle_length
+// Where a driver will be at each deadline if they drive on, as a distance before the stop line.
+pub data Outlook { at_red: F64, at_clearance: F64? }
+
+fn Outlook.clears(self, junction_width: F64) -> Bool {
+  if @at_red > 0.0 { return false }
+  distance = @at_clearance else return true
+  distance <= -(junction_width + vehicle_length)
 }
 
 // The rule for being trapped, in full. It calls none of the code above, so that a slip there can't
@@ -73,30 +76,27 @@ pub spec fn has_no_good_choice(
   driver: Driver,
   distance: F64,
   speed: F64,
-  deadlines: Deadlines,
+  outlook: Outlook,
+  junction_width: F64,
 ) -> Bool {
   stops = speed * driver.reaction + speed * speed / (2.0 * driver.braking) <= distance
-  runs_the_red = farthest(driver, speed, deadlines.yellow) < distance
-  far_side = distance + deadlines.junction_width + vehicle_length
-  is_out_in_time = if deadlines.clearance is some(time) {
-    farthest(driver, speed, time) >= far_side
-  } else {
-    true
-  }
-
+  runs_the_red = outlook.at_red > 0.0
+  far_side = -(junction_width + vehicle_length)
+  is_out_in_time = if outlook.at_clearance is some(then) { then <= far_side } else { true }
   not stops and (runs_the_red or not is_out_in_time)
 }
 
-spec fn farthest(driver: Driver, speed: F64, time: F64) -> F64 {
-  rising = min(time, (driver.cruising_speed - speed) / acceleration)
-  speed * time + acceleration * rising * (time - rising / 2.0)
-}
-
 // Says whether a yellow light that begins now leaves them with no good choice.
-pub fn Driver.is_trapped(self, distance: F64, speed: F64, deadlines: Deadlines) -> Bool {
-  claim result == has_no_good_choice(self, distance, speed, deadlines)
+pub fn Driver.is_trapped(
+  self,
+  distance: F64,
+  speed: F64,
+  outlook: Outlook,
+  junction_width: F64,
+) -> Bool {
+  claim result == has_no_good_choice(self, distance, speed, outlook, junction_width)
 
-  not @can_stop(distance, speed) and not @can_clear(distance, speed, deadlines)
+  not @can_stop(distance, speed) and not outlook.clears(junction_width)
 }
 
 // Returns the highest speed from which they can stop comfortably in this distance.

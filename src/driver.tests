@@ -2,25 +2,35 @@
 const steady = Driver { cruising_speed: 20.0, reaction: 1.0, braking: 2.5, heeds_flashing: false }
 const usual = Deadlines { yellow: 4.0, clearance: 7.0, junction_width: 20.0 }
 
+// Says whether they're trapped with nobody ahead of them.
+fn Driver.is_trapped_alone(self, distance: F64, speed: F64, deadlines: Deadlines) -> Bool {
+  outlook = Outlook {
+    at_red: distance - @reach(speed, deadlines.yellow),
+    at_clearance: deadlines.clearance.map(time => distance - @reach(speed, time)),
+  }
+
+  @is_trapped(distance, speed, outlook, deadlines.junction_width)
+}
+
 test "the trap lies between reaching the line on yellow and stopping comfortably" {
-  expect not steady.is_trapped(each(0.0, 79.9, 80.0, 100.0, 100.1, 400.0), 20.0, usual)
-  expect steady.is_trapped(each(80.1, 90.0, 99.9), 20.0, usual)
+  expect not steady.is_trapped_alone(each(0.0, 79.9, 80.0, 100.0, 100.1, 400.0), 20.0, usual)
+  expect steady.is_trapped_alone(each(80.1, 90.0, 99.9), 20.0, usual)
 }
 
 test "a junction that's too wide for its clearance time lengthens the trap" {
   // 7 s covers 140 m, of which the junction takes 75 m and the vehicle 5 m.
   wide = Deadlines { ..usual, junction_width: 75.0 }
-  expect not steady.is_trapped(60.0, 20.0, wide)
-  expect steady.is_trapped(60.1, 20.0, wide)
-  expect not steady.is_trapped(60.1, 20.0, Deadlines { ..wide, clearance: none })
+  expect not steady.is_trapped_alone(60.0, 20.0, wide)
+  expect steady.is_trapped_alone(60.1, 20.0, wide)
+  expect not steady.is_trapped_alone(60.1, 20.0, Deadlines { ..wide, clearance: none })
 }
 
 test "a long enough yellow traps nobody" {
-  expect not steady.is_trapped(F64(each(0..200)), 20.0, Deadlines { ..usual, yellow: 5.0 })
+  expect not steady.is_trapped_alone(F64(each(0..200)), 20.0, Deadlines { ..usual, yellow: 5.0 })
 }
 
 test "someone who's pulling away from a queue isn't trapped" {
-  expect not steady.is_trapped(each(0.0, 0.5, 3.0), each(0.0, 1.0, 4.0), usual)
+  expect not steady.is_trapped_alone(each(0.0, 0.5, 3.0), each(0.0, 1.0, 4.0), usual)
 }
 
 const instant = 0.001
@@ -74,7 +84,8 @@ test "a driver is trapped just where braking overshoots the line and driving on 
 
   // Acting them out is good to 0.1 m, so these are the nearest distances that it can settle.
   for distance in [clears_from - 0.1, clears_from + 0.1, stops_from - 0.1, stops_from + 0.1] {
-    expect driver.is_trapped(distance, speed, deadlines) == (clears_from < distance < stops_from)
+    expect driver.is_trapped_alone(distance, speed, deadlines)
+      == (clears_from < distance < stops_from)
   }
 }
 

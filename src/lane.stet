@@ -1,7 +1,9 @@
 // One approach, as a single lane of vehicles that follow each other over its detectors.
 import random
 import ./controller { Reading }
-import ./driver { Deadlines, Driver, Population, acceleration, has_no_good_choice, vehicle_length }
+import ./driver {
+  Deadlines, Driver, Outlook, Population, acceleration, has_no_good_choice, vehicle_length,
+}
 import ./seconds { Seconds, tick, to_float }
 import ./signals { Aspect }
 import ./traffic { Ticks, arrivals, driver_at }
@@ -94,10 +96,14 @@ pub fn Lane.new(road: Road, take detectors: List<F64>, take rng: random.Rng) -> 
   Lane { road, seed: proof_only(seed), detectors, arrival_rng: rng, driver_rng, next_driver }
 }
 
-spec fn is_caught(vehicle: Vehicle, deadlines: Deadlines) -> Bool {
+spec fn is_caught(vehicle: Vehicle, outlook: Outlook, junction_width: F64) -> Bool {
   vehicle.distance >= 0.0
     and not vehicle.is_stopping
-    and has_no_good_choice(vehicle.driver, vehicle.distance, vehicle.speed, deadlines)
+    and has_no_good_choice(vehicle.driver, vehicle.distance, vehicle.speed, outlook, junction_width)
+}
+
+spec fn caught_among(vehicles: Deque<Vehicle>, outlooks: [Outlook], junction_width: F64) -> Int {
+  range_list(0, vehicles.size).count(at => is_caught(vehicles[at], outlooks[at], junction_width))
 }
 
 // Moves everyone on by one tick under this aspect, and returns what the detectors saw.
@@ -107,8 +113,8 @@ pub fn Lane.step(edit self, aspect: Aspect, now: Seconds) -> Reading {
   // A yellow counts every driver that it traps and nobody else, once, as it begins.
   claim @aspect == aspect
   claim if aspect == :yellow and old @aspect != :yellow {
-    @trapped.get(now)
-        == (old @vehicles).items().count(vehicle => is_caught(vehicle, @road.deadlines))
+    outlooks = look_ahead(old @vehicles, @road.deadlines)
+    @trapped.get(now) == caught_among(old @vehicles, outlooks, @road.deadlines.junction_width)
       and every other: Seconds {
         other == now or @trapped.get(other) == (old @trapped).get(other)
       }
@@ -130,11 +136,60 @@ pub fn Lane.step(edit self, aspect: Aspect, now: Seconds) -> Reading {
 
 // Someone who has already chosen to stop, at the flashing green, has no choice left to make.
 fn Lane.count_trapped(self) -> Int {
-  @vehicles.count(vehicle => {
-    vehicle.distance >= 0.0
-      and not vehicle.is_stopping
-      and vehicle.driver.is_trapped(vehicle.distance, vehicle.speed, @road.deadlines)
+  claim result == caught_among(
+    @vehicles,
+    look_ahead(@vehicles, @road.deadlines),
+    @road.deadlines.junction_width,
+  )
+
+  outlooks = look_ahead(@vehicles, @road.deadlines)
+  width = @road.deadlines.junction_width
+  var count = 0
+  for at, vehicle in @vehicles {
+    invariant count == range_list(0, at).count(i => is_caught(@vehicles[i], outlooks[i], width))
+
+    if vehicle.distance >= 0.0
+        and not vehicle.is_stopping
+        and vehicle.driver.is_trapped(vehicle.distance, vehicle.speed, outlooks[at], width) {
+      count += 1
+    }
+  }
+
+  count
+}
+
+// Plays out a yellow that begins now. A formula for one driver wouldn't do, since a slower vehicle
+// ahead can keep them from clearing the junction.
+fn look_ahead(vehicles: Deque<Vehicle>, deadlines: Deadlines) -> List<Outlook> {
+  claim result.size == vehicles.size
+
+  at_red = distances_after(vehicles, deadlines.yellow)
+  at_clearance = deadlines.clearance.map(time => distances_after(vehicles, time))
+  List.filled_by(vehicles.size, at => {
+    Outlook { at_red: at_red[at], at_clearance: at_clearance.map(distances => distances[at]) }
   })
+}
+
+// Returns where each vehicle will be, if those who can stop now do so and the others drive on.
+fn distances_after(vehicles: Deque<Vehicle>, time: F64) -> List<F64> {
+  var imagined = vehicles.map(vehicle => Vehicle {
+    ..vehicle,
+    is_stopping: vehicle.is_stopping or vehicle.driver.can_stop(vehicle.distance, vehicle.speed),
+  })
+
+  var elapsed: Seconds = 0
+  while to_float(elapsed) < time {
+    var ahead: Vehicle? = none
+    for edit vehicle in imagined {
+      has_left = vehicle.has_left()
+      vehicle.move(ahead)
+      ahead = if has_left { none } else { vehicle }
+    }
+
+    elapsed += tick
+  }
+
+  imagined.map(vehicle => vehicle.distance)
 }
 
 fn Lane.admit(edit self) {
@@ -184,11 +239,13 @@ fn Lane.drive(edit self, aspect_age: F64) -> Reading {
 }
 
 fn Lane.release(edit self) {
-  while @vehicles.first() is some(vehicle) and vehicle.distance < -run_out {
+  while @vehicles.first() is some(vehicle) and vehicle.has_left() {
     _ = @vehicles.pop_front()
     @departed += 1
   }
 }
+
+fn Vehicle.has_left(self) -> Bool { @distance < -run_out }
 
 // A driver stops if the signal calls for it and they can do so comfortably. Otherwise they drive
 // on.
