@@ -13,8 +13,8 @@ fn pulse_at(movement: Size, at: Seconds) -> Spell {
 
 // Runs the T junction with an extension of 3 s, and describes its greens. Each ends 4 s after the
 // decision, since it flashes first.
-fn greens(spells: [Spell], until: Seconds) -> List<Text> {
-  var controller = Controller.new(t_junction(), 3)
+fn greens(spells: [Spell], until: Seconds, plan: Plan = t_junction()) -> List<Text> {
+  var controller = Controller.new(plan, 3)
   while controller.signals.now < until {
     var readings = [Reading {}; 4]
     for spell in spells {
@@ -72,6 +72,14 @@ test "a stage's greens wait for each other's gap, and each has its own reason" {
   expect greens(start + [pulse_at(west, 6)], 14) == ["east 2.0-13.0 gap", "west 2.0-13.0 gap"]
   expect greens(start + [Spell { movement: west, reading: pulse, from: 0, to: 60 }], 23)
     == ["east 2.0-26.0 gap", "west 2.0-26.0 max_green"]
+}
+
+test "a green waits for one of its stage that's still to start" {
+  // After the crossing, west has to wait 12 s longer than east, whose minimum is only 5 s.
+  var plan = t_junction()
+  plan.clearances[(walk, west)] = 21
+  spells = [pulse_at(walk, 0), pulse_at(east, 1), pulse_at(north, 20)]
+  expect greens(spells, 42, plan)[2..] == ["east 19.0-40.0 gap", "west 31.0-40.0 gap"]
 }
 
 test "the loop at the stop line asks for green, and holds it only until the queue has gone" {
