@@ -246,7 +246,8 @@ spec fn Controller.due_reason(self, readings: [Reading], movement: Size) -> Reas
   }
 
   is_held = any other, its_reading in readings { @wants_more_green(other, its_reading) }
-  if @has_rival() and not is_held { :gap } else { none }
+  has_all_started = every demand in @demands { not demand.is_due }
+  if @has_rival() and has_all_started and not is_held { :gap } else { none }
 }
 
 fn Controller.end_greens(edit self, readings: [Reading]) {

@@ -1,4 +1,5 @@
 import ./sample_plans { east, footpath, north, road, t_junction, walk, west }
+import ./signals { Green }
 
 const pulse = Reading { has_pulse: true }
 const occupied = Reading { is_occupied: true }
@@ -192,14 +193,7 @@ fn Times.timing(self) -> Timing {
   }
 }
 
-// This looks at the lamps, and its limit is tighter than the proved one, since it has each stage's
-// own times.
-test "with any times, a failed detector's lamp is green again within a turn of each stage" (
-  times: AnyTimes,
-  conflicts: List<(u8, u8, Brief, Brief)>,
-  failed_at: u8,
-  periods: Periods,
-) {
+fn any_plan(times: AnyTimes, conflicts: [(u8, u8, Brief, Brief)]) -> Plan {
   timings = times.map(each => each.timing())
   var clearances = Map<(Size, Size), Interval>()
   for (first, second, there, back) in conflicts {
@@ -209,12 +203,23 @@ test "with any times, a failed detector's lamp is green again within a turn of e
     clearances[(b, a)] = timings[b].yellow + back
   }
 
+  Plan { timings, clearances }
+}
+
+// This looks at the lamps, and its limit is tighter than the proved one, since it has each stage's
+// own times.
+test "with any times, a failed detector's lamp is green again within a turn of each stage" (
+  times: AnyTimes,
+  conflicts: List<(u8, u8, Brief, Brief)>,
+  failed_at: u8,
+  periods: Periods,
+) {
   // A change takes at most 6 s of flashing, 12 s of clearance and 6 s of red and yellow.
   change: Seconds = 24.2
-  plan = Plan { timings, clearances }
+  plan = any_plan(times, conflicts)
   var longest_greens = Map<Size, Seconds>()
   for movement, stage in plan.stages() {
-    longest_greens[stage] = max(longest_greens.get(stage) else 0, timings[movement].max_green)
+    longest_greens[stage] = max(longest_greens.get(stage) else 0, plan.timings[movement].max_green)
   }
 
   var limit = change
@@ -234,4 +239,40 @@ test "with any times, a failed detector's lamp is green again within a turn of e
       }
     }
   }
+}
+
+// This looks only at the record. A turn is a series of greens that all belong to one stage.
+test "with any times, only its maximum ends an approach's green ahead of the rest of its turn" (
+  times: AnyTimes,
+  conflicts: List<(u8, u8, Brief, Brief)>,
+  periods: Periods,
+) {
+  plan = any_plan(times, conflicts)
+  var controller = Controller.new(plan, 3)
+  while controller.signals.now < 200 {
+    for (given, tenths) in periods + [([], 1), (List.filled(times.size, Reading {}), 100)] {
+      readings = List.filled_by(times.size, movement => given.get(movement) else pulse)
+      for _ in 0..tenths {
+        controller.decide(readings)
+        controller.advance()
+      }
+    }
+  }
+
+  stages = plan.stages()
+  record = controller.finish()
+  for turn in record.greens.chunks_by(green => stages[green.movement]) {
+    for green in turn {
+      timing = plan.timings[green.movement]
+      is_early = steady_until(plan, green) < green.start + timing.max_green
+      if green.ending?.reason == :gap and is_early {
+        expect turn.all(other => steady_until(plan, other) <= steady_until(plan, green))
+      }
+    }
+  }
+}
+
+fn steady_until(plan: Plan, green: Green) -> Seconds {
+  ending = green.ending else panic("a finished run has no open green")
+  ending.at - plan.timings[green.movement].flashing
 }
