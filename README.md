@@ -69,7 +69,7 @@ approach stays green while no other stage is waiting.
 
 | Reason | Meaning |
 |-|-|
-| `gap` | Its detectors had stopped extending it |
+| `gap` | Its detectors had stopped extending it. Until `max_green`, it also waits for the rest of its stage |
 | `max_green` | Traffic was still extending it when another stage had waited for `max_green`: a max-out |
 | `detector_fault` | A failed detector held it for that long |
 | `walk_time` | A crossing's fixed time was over |

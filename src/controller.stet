@@ -267,8 +267,11 @@ fn Controller.end_greens(edit self, readings: [Reading]) {
   }
 
   rival_since = @oldest_rival_request()
-  is_stage_held = any movement, reading in readings { @hold(movement, reading) is not none }
-  prove is_stage_held == any movement, reading in readings { @wants_more_green(movement, reading) }
+  is_any_held = any movement, reading in readings { @hold(movement, reading) is not none }
+  prove is_any_held == any movement, reading in readings { @wants_more_green(movement, reading) }
+
+  // A green that's still waiting for its clearance time holds the stage too.
+  is_stage_held = is_any_held or @demands.any(demand => demand.is_due)
   for movement, reading in readings {
     invariant every later in movement..readings.size {
       @signals.last_of(later) == (old self).signals.last_of(later)
