@@ -62,6 +62,12 @@ test "a vehicle waits on the loop at a red, and moves off after its driver's rea
   expect lane.departed == 1 and (lane.delay - 56.0).abs() < 0.1
 }
 
+test "a driver who's still reacting to the green doesn't begin again when it flashes" {
+  var lane = lone(Driver { ..steady, reaction: 2.5 }, 200.0)
+  _ = lane.show(:red, 0, 90) + lane.show(:green, 90, 92) + lane.show(:flashing_green, 92, 94)
+  expect lane.vehicles[0].distance < 0.0
+}
+
 // This judges by what the vehicle goes on to do, and not by the formulas.
 test "a driver counts as trapped just when they go on to run the red" {
   var lane = lone(steady, F64(each(-10..130)) + 0.5)
