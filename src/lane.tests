@@ -299,3 +299,26 @@ test "in any traffic, a yellow traps just those who can't stop and then don't cl
     expect lane.trapped.get(end) is some(trapped) and seen_late <= trapped <= late.size
   }
 }
+
+type Reaction = Int where 2 <= it <= 50
+
+test "whoever is first in a queue moves off one reaction into a green, however much of it flashes" (
+  reaction: Reaction,
+  heeds_flashing: Bool,
+  steady_tenths: Tenths,
+  red_yellow: Brief,
+) {
+  var lane = lone(Driver { ..steady, reaction: F64(reaction) / 10.0, heeds_flashing }, 200.0)
+  _ = lane.show(:red, 0, 200 - red_yellow) + lane.show(:red_yellow, 200 - red_yellow, 200)
+
+  // The green outlasts their reaction by at least a second.
+  flashing_tenths = max(reaction + 10 - steady_tenths, 0)
+  lane.road.flashing = F64(flashing_tenths) / 10.0
+  for tenths in 0..reaction + 10 {
+    aspect: Aspect = if tenths < steady_tenths { :green } else { :flashing_green }
+    _ = lane.step(aspect, 200 + Seconds.units(tenths))
+    expect (lane.vehicles[0].speed > 0.0) == (tenths >= reaction)
+  }
+
+  expect lane.vehicles[0].distance < 0.0
+}
