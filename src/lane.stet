@@ -45,6 +45,7 @@ pub type Lane {
   next_driver: Driver,
   aspect: Aspect = :red,
   aspect_since: Seconds = 0,
+  green_since: Seconds = 0,  // When the latest green began. Its flashing doesn't begin another.
   vehicles: Deque<Vehicle> = Deque(),  // The front one is first.
   backlog: Size = 0,  // Vehicles that have arrived, and found no room on the road yet.
   pub readonly arrived: Size = 0,
@@ -125,11 +126,12 @@ pub fn Lane.step(edit self, aspect: Aspect, now: Seconds) -> Reading {
   if aspect != @aspect {
     @aspect = aspect
     @aspect_since = now
+    if aspect == :green { @green_since = now }
     if aspect == :yellow { @trapped[now] = @count_trapped() }
   }
 
   @admit()
-  reading = @drive(to_float(now - @aspect_since))
+  reading = @drive(now)
   @release()
   reading
 }
@@ -218,12 +220,14 @@ fn Lane.entry_speed(self) -> F64? {
   if safe >= min(wanted, ahead.speed) { min(wanted, safe) } else { none }
 }
 
-fn Lane.drive(edit self, aspect_age: F64) -> Reading {
+fn Lane.drive(edit self, now: Seconds) -> Reading {
+  green_age = to_float(now - @green_since)
+  flashing_left = @road.flashing - to_float(now - @aspect_since)
   var reading = Reading {}, ahead: Vehicle? = none
   for at in 0..@vehicles.size {
     edit vehicle = @vehicles[at]
     before = vehicle.distance
-    vehicle.watch_signal(@aspect, aspect_age, @road.flashing)
+    vehicle.watch_signal(@aspect, green_age, flashing_left)
     vehicle.move(ahead)
 
     @delay += (1.0 - vehicle.speed / vehicle.driver.cruising_speed) * step_time
@@ -249,21 +253,19 @@ fn Vehicle.has_left(self) -> Bool { @distance < -run_out }
 
 // A driver stops if the signal calls for it and they can do so comfortably. Otherwise they drive
 // on.
-fn Vehicle.watch_signal(edit self, aspect: Aspect, aspect_age: F64, flashing: F64) {
+fn Vehicle.watch_signal(edit self, aspect: Aspect, green_age: F64, flashing_left: F64) {
   // Those who are stopping aren't counted as trapped, so nobody may choose to unless they can.
   claim if @is_stopping and not old @is_stopping { @driver.can_stop(@distance, @speed) }
 
   wants_to_stop = match aspect {
     :green => false
-    :flashing_green => {
-      @driver.heeds_flashing and @driver.reach(@speed, flashing - aspect_age) < @distance
-    }
+    :flashing_green => @driver.heeds_flashing and @driver.reach(@speed, flashing_left) < @distance
     :yellow | :red | :red_yellow => true
   }
 
   if wants_to_stop {
     if @driver.can_stop(@distance, @speed) { @is_stopping = true }
-  } else if aspect_age >= @driver.reaction {
+  } else if green_age >= @driver.reaction {
     @is_stopping = false
   }
 }
