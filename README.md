@@ -97,7 +97,7 @@ approach stays green while no other stage is waiting.
   longest flashing plus its longest clearance or yellow. A *turn* is a change, the longest red and
   yellow with its maximum green, and 0.2 s. For the example, that comes to 133.4 s.
 - All through a run, a movement with a failed detector never goes without a green for longer than
-  that and its red and yellow.
+  that and its red and yellow. No other detector ever reports a fault.
 
 **Proved of the traffic:**
 - When vehicles and people come, and who drives each vehicle, depend only on the junction and the

@@ -74,6 +74,11 @@ pub fn simulate_trial(junction: Junction, trial: Trial, conditions: Conditions) 
   claim before Controller.new(_, extension) { extension == trial.extension }
   claim before new_streams(_, placement, _) { identical(placement, trial.placement) }
 
+  // Only the trial's own failed detector ever reports a fault.
+  claim before Controller.decide(_, given) {
+    every movement, reading in given { reading.has_fault == (trial.failed == movement) }
+  }
+
   var controller = Controller.new(junction.plan, trial.extension)
   var streams = new_streams(junction, trial.placement, conditions.seed)
   var readings = List.filled(streams.size, Reading {})
@@ -81,6 +86,7 @@ pub fn simulate_trial(junction: Junction, trial: Trial, conditions: Conditions) 
     invariant 0 <= controller.signals.now <= max(conditions.duration, 0)
     invariant if trial.failed is some(movement) { controller.has_served(movement) }
     invariant streams.size == junction.movements.size
+    invariant every reading in readings { not reading.has_fault }
     invariant every at, stream in streams {
       stream.carries(
         junction.movements[at].traffic,
@@ -92,6 +98,10 @@ pub fn simulate_trial(junction: Junction, trial: Trial, conditions: Conditions) 
     if trial.failed is some(movement) { readings[movement] = Reading { has_fault: true } }
     controller.decide(readings)
     for movement, edit stream in streams {
+      invariant every at, reading in readings {
+        not reading.has_fault or (at >= movement and trial.failed == at)
+      }
+
       invariant every at, each in streams {
         ticks = controller.signals.now.units + if at < movement { 1 } else { 0 }
         each.carries(junction.movements[at].traffic, random.stream(conditions.seed, at), ticks)
@@ -100,7 +110,9 @@ pub fn simulate_trial(junction: Junction, trial: Trial, conditions: Conditions) 
       readings[movement] = stream.step(controller.signals.aspect(movement), controller.signals.now)
     }
 
+    spec stepped = controller.signals.now.units + 1
     controller.advance()
+    prove controller.signals.now.units == stepped
   }
 
   Outcome { signals: controller.finish(), tallies: streams.map(stream => stream.tally()) }
@@ -128,6 +140,7 @@ fn new_streams(junction: Junction, placement: Placement, seed: Int) -> List<Stre
 
 fn Stream.step(edit self, aspect: Aspect, now: Seconds) -> Reading {
   proved require if self is :crossing(crossing) { crossing.ticks.count == now.units }
+  claim not result.has_fault
 
   match edit self {
     :lane(lane) => lane.step(aspect, now)
