@@ -70,8 +70,12 @@ fn Outlook.clears(self, junction_width: F64) -> Bool {
   distance <= -(junction_width + vehicle_length)
 }
 
-// The rule for being trapped, in full. It calls none of the code above, so that a slip there can't
-// change it too.
+// The rule for being trapped, in two parts. They call none of the code above, so that a slip there
+// can't change them too.
+pub spec fn has_room_to_stop(driver: Driver, distance: F64, speed: F64) -> Bool {
+  speed * driver.reaction + speed * speed / (2.0 * driver.braking) <= distance
+}
+
 pub spec fn has_no_good_choice(
   driver: Driver,
   distance: F64,
@@ -79,11 +83,10 @@ pub spec fn has_no_good_choice(
   outlook: Outlook,
   junction_width: F64,
 ) -> Bool {
-  stops = speed * driver.reaction + speed * speed / (2.0 * driver.braking) <= distance
   runs_the_red = outlook.at_red > 0.0
   far_side = -(junction_width + vehicle_length)
   is_out_in_time = if outlook.at_clearance is some(then) { then <= far_side } else { true }
-  not stops and (runs_the_red or not is_out_in_time)
+  not has_room_to_stop(driver, distance, speed) and (runs_the_red or not is_out_in_time)
 }
 
 // Says whether a yellow light that begins now leaves them with no good choice.

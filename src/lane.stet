@@ -2,7 +2,8 @@
 import random
 import ./controller { Reading }
 import ./driver {
-  Deadlines, Driver, Outlook, Population, acceleration, has_no_good_choice, vehicle_length,
+  Deadlines, Driver, Outlook, Population, acceleration, has_no_good_choice, has_room_to_stop,
+  vehicle_length,
 }
 import ./seconds { Seconds, tick, to_float }
 import ./signals { Aspect }
@@ -107,6 +108,10 @@ spec fn caught_among(vehicles: Deque<Vehicle>, outlooks: [Outlook], junction_wid
   range_list(0, vehicles.size).count(at => is_caught(vehicles[at], outlooks[at], junction_width))
 }
 
+spec fn may_be_stopping(vehicle: Vehicle) -> Bool {
+  vehicle.is_stopping or has_room_to_stop(vehicle.driver, vehicle.distance, vehicle.speed)
+}
+
 // Moves everyone on by one tick under this aspect, and returns what the detectors saw.
 pub fn Lane.step(edit self, aspect: Aspect, now: Seconds) -> Reading {
   claim @ticks.count == old @ticks.count + 1
@@ -121,6 +126,13 @@ pub fn Lane.step(edit self, aspect: Aspect, now: Seconds) -> Reading {
       }
   } else {
     identical(@trapped, old @trapped)
+  }
+
+  // Those who are stopping aren't counted as trapped, so nobody may choose to unless they can.
+  claim every at, vehicle in @vehicles {
+    if vehicle.is_stopping and (old @vehicles).get(at + @departed - old @departed) is some(before) {
+      may_be_stopping(before)
+    }
   }
 
   if aspect != @aspect {
@@ -221,10 +233,23 @@ fn Lane.entry_speed(self) -> F64? {
 }
 
 fn Lane.drive(edit self, now: Seconds) -> Reading {
+  claim @vehicles.size == old @vehicles.size
+  claim every at, vehicle in @vehicles {
+    if vehicle.is_stopping { may_be_stopping((old @vehicles)[at]) }
+  }
+
   green_age = to_float(now - @green_since)
   flashing_left = @road.flashing - to_float(now - @aspect_since)
   var reading = Reading {}, ahead: Vehicle? = none
   for at in 0..@vehicles.size {
+    invariant every later in at..@vehicles.size {
+      identical(@vehicles[later], (old @vehicles)[later])
+    }
+
+    invariant every done in 0..at {
+      if @vehicles[done].is_stopping { may_be_stopping((old @vehicles)[done]) }
+    }
+
     edit vehicle = @vehicles[at]
     before = vehicle.distance
     vehicle.watch_signal(@aspect, green_age, flashing_left)
@@ -243,6 +268,11 @@ fn Lane.drive(edit self, now: Seconds) -> Reading {
 }
 
 fn Lane.release(edit self) {
+  claim @departed >= old @departed
+  claim every at, vehicle in @vehicles {
+    identical(vehicle, (old @vehicles)[at + @departed - old @departed])
+  }
+
   while @vehicles.first() is some(vehicle) and vehicle.has_left() {
     _ = @vehicles.pop_front()
     @departed += 1
@@ -254,8 +284,7 @@ fn Vehicle.has_left(self) -> Bool { @distance < -run_out }
 // A driver stops if the signal calls for it and they can do so comfortably. Otherwise they drive
 // on.
 fn Vehicle.watch_signal(edit self, aspect: Aspect, green_age: F64, flashing_left: F64) {
-  // Those who are stopping aren't counted as trapped, so nobody may choose to unless they can.
-  claim if @is_stopping and not old @is_stopping { @driver.can_stop(@distance, @speed) }
+  claim if @is_stopping { may_be_stopping(old self) }
 
   wants_to_stop = match aspect {
     :green => false
