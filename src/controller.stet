@@ -120,6 +120,14 @@ pub fn Controller.decide(edit self, readings: [Reading]) {
     deciding_keeps_serving(old self, self, movement)
   }
 
+  // Each green ends just when it's due to, once this tick's pulses have had their effect.
+  claim every at, green in old @signals.greens {
+    if green.ending is none {
+      @signals.greens[at].ending?.reason
+        == (old self).after_pulses(readings).due_reason(readings, green.movement)
+    }
+  }
+
   claim @has_decided()
 
   @extend_greens(readings)
@@ -171,6 +179,12 @@ fn Controller.extend_greens(edit self, readings: [Reading]) {
     // green.
     if reading.is_occupied and now < demand.queue_until { demand.queue_until = now + queue_gap }
   }
+}
+
+spec fn Controller.after_pulses(self, readings: [Reading]) -> Controller {
+  var controller = self
+  controller.extend_greens(readings)
+  controller
 }
 
 // Why a green wants to go on.
@@ -395,6 +409,7 @@ fn Controller.next_stage(self) -> Size {
 
 fn Controller.start_greens(edit self) {
   proved require @turn_can_go_on()
+  claim every at, green in old @signals.greens { @signals.greens[at] == green }
   claim @has_decided() and @keeps_requests_of(old self)
   claim every movement in 0..@demands.size {
     if (old self).signals.has_open(movement) { @signals.has_open(movement) }
