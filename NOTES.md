@@ -11,6 +11,16 @@
 - **Does the green flash before yellow?** The spec doesn't say, but the maker is Austrian, so it
   flashes for 4 s unless the junction's file says otherwise. That moves the best detector positions
   a long way upstream.
+- **Should the file give each approach's length?** We use 400 m, or 50 m more than the longest stop or
+  the farthest detector of *any* placement, so that all rows share one road. Nobody overtakes, so a
+  longer road bunches the traffic and adds delay. Adding a placement at 2,000 m to the example takes
+  its best row from 9.1 s to 14.0 s, so don't compare rows of different files.
+- **Should the file give the stop-line loop's gap time?** We fix it at 2 s, which suits the default
+  drivers. Slower ones leave longer gaps: with reactions of 1.5 to 2.5 s and no other detector, a third
+  of a jammed approach's greens end as `gap` with the queue still there.
+- **Should a file be refused if a green can't outlast a driver's reaction?** We accept it. If
+  `max_green` and the flashing together are shorter than someone's reaction, they can block the lane
+  for as long as other stages keep asking. It shows as delay, and as unfinished vehicles.
 
 ## What must always hold
 1. Conflicting movements are never green together.
@@ -26,7 +36,10 @@
 - A movement joins the first stage in which it conflicts with nothing, taking the approaches in the
   file's order and then the crossings. A stage with no request is skipped.
 - When a stage's turn comes, all of its approaches go. A crossing goes only if it was asked for by
-  then, or is asked for while no other stage is waiting.
+  then, or is asked for while no other stage is waiting. If a run's first request is in the first
+  stage, only those who ask go in that turn.
+- A placement may leave an approach out, which then has only its loop at the stop line. A movement
+  that the table of conflicts leaves out conflicts with nothing, and goes with the first stage.
 - A stage's approaches end together, at a gap on all of them, unless one reaches its own maximum
   first. One that reaches it with no traffic of its own records `gap`.
 - `min_green`, `max_green` and a crossing's `green` are steady green. The flashing comes on top, and
@@ -36,7 +49,8 @@
 - A failure lasts for the whole run, and has the same effect whichever of a movement's detectors it's
   in. A crossing's button can fail too, and the crossing then gets its fixed time at every turn.
 - A run starts with empty roads and all signals red. A green that's still going at the end is given
-  its minimum and its flashing, so its listed end is a little after the run's.
+  its minimum and its flashing, so its listed end is a little after the run's. One that had only got
+  as far as red and yellow is listed too.
 - Drivers' speeds, reactions and braking favor the middle of their ranges. Vehicles are 5 m long,
   speed up at 2 m/s², arrive at random, never overtake and don't slow down to turn.
 - A driver who can't stop comfortably drives on, even through the red. Whether they can clear the
@@ -48,5 +62,6 @@
   It includes the time lost so far by those who are unfinished when the run stops.
 - People start to cross only on steady green. Their wait is shown apart from the vehicles' delay, and
   doesn't affect a comparison's order or its stars.
+- In CSV, a name that a spreadsheet could take for a formula, such as `-40 m`, gets a `'` in front.
 - The file's numbers have wide ranges that catch slips, such as 5 to 200 km/h, 3,600 an hour, 2,000 m
   and 3,600 s. A message gives the range that was broken.

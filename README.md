@@ -64,8 +64,8 @@ Times are in seconds, to a tenth. A range is written `{"low": 55, "high": 85}`.
 
 ## Why a green ends
 Movements that don't conflict form stages, which take turns. Besides the placement's detectors, each
-approach has a loop at its stop line, which asks for green and holds it until the queue has gone. An
-approach stays green while no other stage is waiting.
+approach has a loop at its stop line, which asks for green and holds it until the first gap of 2 s in
+the queue. An approach stays green while no other stage is waiting.
 
 | Reason | Meaning |
 |-|-|
@@ -88,8 +88,8 @@ approach stays green while no other stage is waiting.
   shorter than its minimum. The lamps show each recorded green in full, and its whole yellow.
 - Every green of a finished run has exactly one recorded reason, which is never replaced.
 - The controller ends a green just when the table above says, and records that reason. The maximum
-  is counted from the oldest request of another stage. How long the detectors go on extending a green
-  is only tested.
+  is counted from the oldest request of another stage. How long the detectors go on extending a green,
+  and which of a stage's movements go in its turn, are only tested.
 - A failed detector, a pulse, or a vehicle on the loop at a red leaves its movement with a green or a
   request for one. Only a green clears a request. The next stage has a request, and none that has
   one is passed over.
@@ -105,9 +105,9 @@ approach stays green while no other stage is waiting.
 - Every vehicle that has arrived is counted as waiting to enter, on the road or gone.
 - As a lane is shown a yellow, it counts each driver who can neither stop comfortably nor clear the
   junction, and nobody else. That leaves out those who are over the line, or have already chosen to
-  stop, which they can do only while it's comfortable. A comparison's score adds up all of a run's
-  counts. Where a driver would get to by driving on is found by playing the yellow out. That, and
-  the formula for stopping, are only tested, against what the vehicles go on to do.
+  stop, which a driver on the road can do only while it's comfortable. A comparison's score adds up
+  all of a run's counts. Where a driver would get to by driving on is found by playing the yellow
+  out. That, and the formula for stopping, are only tested, against what the vehicles go on to do.
 - At a crossing, everyone waits until a steady green, and all of that time is in its delay.
 
 The proofs are about calls that return, so they don't rule out a panic.
