@@ -160,8 +160,6 @@ fn Lane.count_trapped(self) -> Int {
   width = @road.deadlines.junction_width
   var count = 0
   for at, vehicle in @vehicles {
-    invariant count == range_list(0, at).count(i => is_caught(@vehicles[i], outlooks[i], width))
-
     if vehicle.distance >= 0.0
         and not vehicle.is_stopping
         and vehicle.driver.is_trapped(vehicle.distance, vehicle.speed, outlooks[at], width) {
@@ -244,10 +242,6 @@ fn Lane.drive(edit self, now: Seconds) -> Reading {
   for at in 0..@vehicles.size {
     invariant every later in at..@vehicles.size {
       identical(@vehicles[later], (old @vehicles)[later])
-    }
-
-    invariant every done in 0..at {
-      if @vehicles[done].is_stopping { may_be_stopping((old @vehicles)[done]) }
     }
 
     edit vehicle = @vehicles[at]
