@@ -11,13 +11,13 @@
 - **Does the green flash before yellow?** The spec doesn't say, but the maker is Austrian, so it
   flashes for 4 s unless the junction's file says otherwise. That moves the best detector positions
   a long way upstream.
-- **Should the file give each approach's length?** We use 400 m, or 50 m more than the longest stop or
-  the farthest detector of *any* placement, so that all rows share one road. Nobody overtakes, so a
-  longer road bunches the traffic and adds delay. Adding a placement at 2,000 m to the example takes
-  its best row from 9.1 s to 14.0 s, so don't compare rows of different files.
+- **Should the file give each approach's length?** We use 400 m, or 50 m more than the longest stop
+  or the farthest detector of *any* placement, so that all rows share one road. Nobody overtakes, so
+  a longer road bunches the traffic and adds delay. Adding a placement at 2,000 m to the example
+  takes its best row from 9.1 s to 14.0 s, so don't compare rows of different files.
 - **Should the file give the stop-line loop's gap time?** We fix it at 2 s, which suits the default
-  drivers. Slower ones leave longer gaps: with reactions of 1.5 to 2.5 s and no other detector, a third
-  of a jammed approach's greens end as `gap` with the queue still there.
+  drivers. Slower ones leave longer gaps: with reactions of 1.5 to 2.5 s and no other detector, a
+  third of a jammed approach's greens end as `gap` with the queue still there.
 - **Should a file be refused if a green can't outlast a driver's reaction?** We accept it. If
   `max_green` and the flashing together are shorter than someone's reaction, they can block the lane
   for as long as other stages keep asking. It shows as delay, and as unfinished vehicles.

@@ -88,8 +88,8 @@ the queue. An approach stays green while no other stage is waiting.
   shorter than its minimum. The lamps show each recorded green in full, and its whole yellow.
 - Every green of a finished run has exactly one recorded reason, which is never replaced.
 - The controller ends a green just when the table above says, and records that reason. The maximum
-  is counted from the oldest request of another stage. How long the detectors go on extending a green,
-  and which of a stage's movements go in its turn, are only tested.
+  is counted from the oldest request of another stage. How long the detectors go on extending a
+  green, and which of a stage's movements go in its turn, are only tested.
 - A failed detector, a pulse, or a vehicle on the loop at a red leaves its movement with a green or a
   request for one. Only a green clears a request. The next stage has a request, and none that has
   one is passed over.
