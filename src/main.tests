@@ -1,5 +1,5 @@
 // These tests run the real main on a simulated machine.
-import server/scenarios { CommandResult, run_command, start_command }
+import server/scenarios { CommandResult, run_command, start_command, write_file }
 
 const example: Str = embed "../examples/bundesstrasse.json"
 
@@ -141,5 +141,27 @@ test "a reader that goes away ends the tool with 141" with scenarios {
     process = start_command(broken_road)
     process.close_output()
     expect process.wait_for_exit(1m) == 141
+  })
+}
+
+// Returns the example, with each of these pieces replaced.
+fn example_with(changes: [(Str, Str)]) -> Text {
+  var source = Text(example)
+  for (piece, replacement) in changes {
+    expect source.contains(piece)
+    source = source.replace(piece, replacement)
+  }
+
+  source
+}
+
+test "a placement that's far out doesn't change the others' rows" with scenarios {
+  distant = example_with([(`"near":`, `"x": {"east": [2000], "west": [2000]}, "near":`)])
+  with_tool(() => {
+    write_file("j.json", distant)
+    before = run_command("compare b1.json --duration 2m --csv")
+    after = run_command("compare j.json --duration 2m --csv")
+    others = after.stdout.lines().filter(row => not row.starts_with("x,"))
+    expect after.exit_code == 2 or others == before.stdout.lines()
   })
 }
