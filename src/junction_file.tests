@@ -1,3 +1,6 @@
+import ./comparison { compare }
+import ./simulation { Conditions }
+
 const example: Str = embed "../examples/bundesstrasse.json"
 
 // Returns the complaint about the example, once a piece of it has been replaced.
@@ -99,6 +102,28 @@ test "crossing requests may come in any order" {
 test "a road is long enough for its detectors, and for its drivers to stop" {
   expect road_of(parse(example.replace("[110]", "[900]")), 2).length == 950.0
   expect road_of(parse(example.replace(`"high": 56`, `"high": 180`)), 2).length > 600.0
+}
+
+type Layouts = List<[List<Meters>; 3]> where 2 <= it.size <= 3
+
+test "in any file that's accepted, a placement's numbers are those that it gets alone" (
+  layouts: Layouts,
+  seed: u8,
+) {
+  var file = json.decode_strict<File>(example)
+  file.extensions = [2.5]
+  file.placements = Map()
+  for at, [east, west, north] in layouts {
+    file.placements["p{at}"] = Map.of_pairs([("east", east), ("west", west), ("north", north)])
+  }
+
+  conditions = Conditions { duration: 90, seed }
+  together = parse(json.encode(file)) catch _ { return }
+  for candidate in compare(together, conditions) {
+    var alone = copy file
+    alone.placements.retain((name, _) => name == candidate.placement)
+    expect compare(parse(json.encode(alone)), conditions) == [candidate]
+  }
 }
 
 test "an unsafe table of conflicts is refused" {
