@@ -11,10 +11,6 @@
 - **Does the green flash before yellow?** The spec doesn't say, but the maker is Austrian, so it
   flashes for 4 s unless the junction's file says otherwise. That moves the best detector positions
   a long way upstream.
-- **Should the file give each approach's length?** We use 400 m, or 50 m more than the longest stop
-  or the farthest detector of *any* placement, so that all rows share one road. Nobody overtakes, so
-  a longer road bunches the traffic and adds delay. Adding a placement at 2,000 m to the example
-  takes its best row from 9.1 s to 14.0 s, so don't compare rows of different files.
 - **Should the file give the stop-line loop's gap time?** We fix it at 2 s, which suits the default
   drivers. Slower ones leave longer gaps: with reactions of 1.5 to 2.5 s and no other detector, a
   third of a jammed approach's greens end as `gap` with the queue still there.
@@ -31,6 +27,7 @@
    every such driver counts.
 6. A comparison is fair: every run meets the same traffic, and no waiting vehicle is left out of
    the delay.
+7. Adding or removing a placement never changes another placement's numbers.
 
 ## Other rules that a user would notice
 - A movement joins the first stage in which it conflicts with nothing, taking the approaches in the
@@ -63,5 +60,7 @@
 - People start to cross only on steady green. Their wait is shown apart from the vehicles' delay, and
   doesn't affect a comparison's order or its stars.
 - In CSV, a name that a spreadsheet could take for a formula, such as `-40 m`, gets a `'` in front.
+- A road that's too short is refused with the least whole number of meters that would do. If the
+  drivers' longest stop is over 2,000 m, no `length_m` will, and the message says to leave it out.
 - The file's numbers have wide ranges that catch slips, such as 5 to 200 km/h, 3,600 an hour, 2,000 m
   and 3,600 s. A message gives the range that was broken.

@@ -54,13 +54,19 @@ Times are in seconds, to a tenth. A range is written `{"low": 55, "high": 85}`.
 
 | Field | What it holds |
 |-|-|
-| `approaches` | One for each lane: `name`, vehicles `per_hour`, a range of `speed_kmh`, `junction_width_m` from the stop line to the far side, `min_green`, `max_green` and `yellow` |
+| `approaches` | One for each lane: `name`, vehicles `per_hour`, a range of `speed_kmh`, `junction_width_m` from the stop line to the far side, `min_green`, `max_green` and `yellow`. Optionally, `length_m` |
 | `crossings` | Optional. Each has a `name` and a fixed `green`, with random requests `per_hour`, listed ones in `requests_at`, or both |
 | `clearances` | The table of conflicts. `"east": {"north": 6}` keeps 6 s between the end of east's green and the start of north's, yellow included. Give both directions |
 | `placements` | For each named placement, each approach's detectors, in meters before the stop line |
 | `extensions` | The times to try, by which each pulse extends the green |
 | `drivers` | Optional. Ranges of `reaction` (0.6 to 1.6 s) and comfortable `braking` (2.4 to 3.6 m/s²), and `heed_flashing_percent` (50), who stop at a flashing green that they won't reach before yellow |
 | `flashing_green`, `red_yellow` | Optional. They're 4 and 2, as in Austria, and 0 leaves one out |
+
+`length_m` is how far before the stop line an approach's vehicles appear, up to 2050. The default is
+400, or 50 more than its drivers' longest comfortable stop if that's greater. Detectors never
+lengthen a road: the file is refused unless each road is at least 50 m longer than that stop, and
+than each of its detectors in every placement. **A longer road adds delay,** since nobody overtakes
+and the traffic bunches up, so compare only rows that had the same roads.
 
 ## Why a green ends
 Movements that don't conflict form stages, which take turns. Besides the placement's detectors, each

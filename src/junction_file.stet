@@ -8,15 +8,20 @@ import ./lane { Road }
 import ./plan { Plan, Timing }
 import ./seconds { Interval, Seconds, to_float }
 
-// Vehicles appear at least this far out, and this far before the first thing that concerns them.
-const shortest_road = 400.0
+// Vehicles appear at least this far before the first thing that concerns them.
 const lead_in = 50.0
+const usual_length = 400.0
+const longest_given_length = 2050.0
+
+// Distances are floats, so a road that's exactly long enough can come out short by this much.
+const rounding_error = 1e-9
 
 type Name = Text where not it.is_blank(), "can't be blank"
 type Positive = Seconds where 0 < it <= 3600, "must be 0.1 to 3600"
 type Offset = Seconds where it >= 0, "can't be negative"
 type PerHour = F64 where 0.0 <= it <= 3600.0, "must be 0 to 3600"
 type Meters = F64 where 0.0 <= it <= 2000.0, "must be 0 to 2000"
+type Length = F64 where it <= longest_given_length, "can't be above 2050"
 type Percent = F64 where 0.0 <= it <= 100.0, "must be 0 to 100"
 
 data Range { low: F64, high: F64 } where low <= high, "low can't be above high"
@@ -32,6 +37,7 @@ data ApproachEntry {
   min_green: Positive,
   max_green: Positive,
   yellow: Positive,
+  length_m: Length? = none,
 } where min_green <= max_green, "min_green can't be above max_green"
 
 data CrossingEntry {
@@ -131,8 +137,11 @@ spec fn is_deadline_for(deadline: F64?, clearance: Seconds?) -> Bool {
   deadline is some(seconds) and is_in_seconds(seconds, time)
 }
 
+// No placement has a say in any of these.
 spec fn File.has_numbers_of(self, entry: ApproachEntry, road: Road) -> Bool {
-  road.per_hour == entry.per_hour
+  default_length = max(400.0, road.drivers.longest_stop() + 50.0)
+  identical(road.length, if entry.length_m is some(given) { F64(given) } else { default_length })
+    and road.per_hour == entry.per_hour
     and road.drivers.speed.low == entry.speed_kmh.low / 3.6
     and road.drivers.speed.high == entry.speed_kmh.high / 3.6
     and road.drivers.reaction.low == @drivers.reaction.low
@@ -151,6 +160,22 @@ spec fn File.has_road_of(self, entry: ApproachEntry, movement: Movement) -> Bool
     and @is_deadline_of(entry.name, road.deadlines.clearance)
 }
 
+spec fn starts_well_before(road: Road, distance: F64) -> Bool {
+  road.length >= distance + 50.0 - 1e-9
+}
+
+spec fn is_long_enough(road: Road, at: Int, placements: [Placement]) -> Bool {
+  starts_well_before(road, road.drivers.longest_stop()) and every placement in placements {
+    placement.detectors.get(at) is some(detectors)
+      and every distance in detectors { starts_well_before(road, distance) }
+  }
+}
+
+spec fn has_room_for(movement: Movement, at: Int, placements: [Placement]) -> Bool {
+  :vehicles(road) = movement.traffic else return true
+  is_long_enough(road, at, placements)
+}
+
 pub fn parse(source: [u8]) -> Junction {
   // The plan is the file's own, under the names that the reports print.
   claim if succeeds and json.decode_strict<File>(source) returns written {
@@ -167,10 +192,12 @@ pub fn parse(source: [u8]) -> Junction {
     every at, entry in written.approaches { written.has_road_of(entry, result.movements[at]) }
   }
 
-  file = json.decode_strict<File>(source) catch e {
-    fail invalid(if e.path.is_empty() { "{e.reason}" } else { "{e.path}: {e.reason}" })
+  // Each road is 50 m longer than its drivers' longest stop, and than each of its detectors.
+  claim if succeeds {
+    every at, movement in result.movements { has_room_for(movement, at, result.placements) }
   }
 
+  file = json.decode_strict<File>(source) catch e { fail invalid(describe(e, source)) }
   if file.approaches.is_empty() { fail invalid("approaches: there has to be at least one") }
   if file.placements.is_empty() { fail invalid("placements: there has to be at least one") }
   if file.extensions.is_empty() { fail invalid("extensions: there has to be at least one") }
@@ -188,15 +215,18 @@ pub fn parse(source: [u8]) -> Junction {
   for at, approach in file.approaches {
     invariant movements.map(movement => movement.name) == names[..at]
     invariant every done in 0..at { file.has_road_of(file.approaches[done], movements[done]) }
+    invariant every done, movement in movements { has_room_for(movement, done, placements) }
 
     clearance = plan.shortest_clearance(at)
-    road = file.road(approach, clearance, placements.flat_map(p => p.detectors[at]))
+    road = file.road(approach, clearance)
+    check_length(approach.name, road, at, placements)
     proof shortest_is_in_row(file, plan, names, at, clearance, road.deadlines.clearance)
     movements.push(Movement { name: approach.name, traffic: :vehicles(road) })
   }
 
   for done, entry in file.crossings {
     invariant movements.map(movement => movement.name) == names[..file.approaches.size + done]
+    invariant every at, movement in movements { has_room_for(movement, at, placements) }
 
     requests_at = entry.requests_at.map(at => Seconds(at)).sorted()
     footpath = Footpath { per_hour: entry.per_hour, requests_at }
@@ -204,6 +234,24 @@ pub fn parse(source: [u8]) -> Junction {
   }
 
   Junction { plan, movements, placements, extensions: file.extensions }
+}
+
+fn describe(error: json.Error, source: [u8]) -> Text {
+  if error.path.is_empty() { return "{error.reason}" }
+  place = named_field(error.path, source) catch _ { none }
+  "{place else error.path}: {error.reason}"
+}
+
+// The decoder knows an approach only by its position, and a bad `length_m` has to give its name.
+fn named_field(path: Str, source: [u8]) -> Text? {
+  document = json.parse(source)
+  for at, entry in document.at("approaches").items().list() {
+    if path == "approaches[{at}].length_m" {
+      return "approaches: {entry.at("name").text()}: length_m"
+    }
+  }
+
+  none
 }
 
 // The approaches come first, and then the crossings.
@@ -315,8 +363,7 @@ fn File.read_placements(self, names: [Text]) -> List<Placement> {
   placements
 }
 
-// `detectors` are those of every placement, since they all have to be tried on the same road.
-fn File.road(self, entry: ApproachEntry, clearance: Seconds?, detectors: [F64]) -> Road {
+fn File.road(self, entry: ApproachEntry, clearance: Seconds?) -> Road {
   claim @has_numbers_of(entry, result)
   claim is_deadline_for(result.deadlines.clearance, clearance)
 
@@ -327,9 +374,7 @@ fn File.road(self, entry: ApproachEntry, clearance: Seconds?, detectors: [F64]) 
     heeding_share: @drivers.heed_flashing_percent / 100.0,
   }
 
-  var length = max(shortest_road, drivers.longest_stop() + lead_in)
-  for distance in detectors { length = max(length, distance + lead_in) }
-
+  length: F64 = entry.length_m else max(usual_length, drivers.longest_stop() + lead_in)
   deadlines = Deadlines {
     yellow: to_float(entry.yellow),
     clearance: clearance.map(time => to_float(time)),
@@ -337,6 +382,33 @@ fn File.road(self, entry: ApproachEntry, clearance: Seconds?, detectors: [F64]) 
   }
 
   Road { length, per_hour: entry.per_hour, drivers, flashing: to_float(@flashing_green), deadlines }
+}
+
+fn needed_for(distance: F64) -> F64 { distance + lead_in - rounding_error }
+
+// Every placement has to fit, since they're all tried on the same road.
+fn check_length(name: Str, road: Road, at: Size, placements: [Placement]) {
+  claim if succeeds { is_long_enough(road, at, placements) }
+
+  stop = road.drivers.longest_stop()
+  fits =
+    placements.all(each => each.detectors[at].all(distance => road.length >= needed_for(distance)))
+  if fits and road.length >= needed_for(stop) { return }
+
+  var farthest = stop
+  for distance in placements.flat_map(each => each.detectors[at]) {
+    farthest = max(farthest, distance)
+  }
+
+  enough = needed_for(farthest).ceil()
+  rule = "length_m has to be 50 m more than each detector's distance and the drivers' longest stop"
+  advice = if enough <= longest_given_length {
+    "{enough} would do"
+  } else {
+    "Leave it out, and its default of about {enough} will do"
+  }
+
+  fail invalid("approaches: {name}: {rule}. {advice}")
 }
 
 // The plan's shortest clearance is the shortest in the file's row.

@@ -80,6 +80,7 @@ test "detectors, extensions and crossings are read as they're written" (
   entry: CrossingEntry,
 ) {
   var file = json.decode_strict<File>(example)
+  file.approaches[1].length_m = 2050.0
   file.placements["far"]["west"] = detectors
   file.extensions = [extension]
   file.crossings = [CrossingEntry { ..entry, name: "walk" }]
@@ -99,18 +100,93 @@ test "crossing requests may come in any order" {
     == :pedestrians(Footpath { per_hour: 20.0, requests_at: [0.5, 90, 90, 600] })
 }
 
-test "a road is long enough for its detectors, and for its drivers to stop" {
-  expect road_of(parse(example.replace("[110]", "[900]")), 2).length == 950.0
-  expect road_of(parse(example.replace(`"high": 56`, `"high": 180`)), 2).length > 600.0
+test "a road is 400 m long, unless its drivers need more or the file says otherwise" {
+  expect road_of(parse(example.replace("[110]", "[350]")), 2).length == 400.0
+
+  // At 50 m/s, they need 80 m to react and 520.8 m to brake.
+  fast = parse(example.replace(`"high": 56`, `"high": 180`))
+  expect (road_of(fast, 2).length - 650.8).abs() < 0.1 and road_of(fast, 1).length == 400.0
+
+  given = parse(example.replace(`"yellow": 3`, `"yellow": 3, "length_m": 165.5`))
+  expect road_of(given, 2).length == 165.5 and road_of(given, 1).length == 400.0
+}
+
+fn verdict(file: File) -> Text {
+  _ = parse(json.encode(file)) catch e { return e.message }
+  "accepted"
+}
+
+fn too_short(advice: Str) -> Text {
+  "approaches: north: length_m has to be 50 m more than each detector's distance and the "
+    + "drivers' longest stop. {advice}"
+}
+
+test "a road that's too short is refused, with a length that would do for every placement" {
+  expect complaint("[110]", "[350.1]") == too_short("401 would do")
+  expect complaint("[25]", "[900, 2000, 25]") == too_short("2050 would do")
+  expect complaint(`"yellow": 3`, "\"yellow\": 3, \"length_m\": {each(164.9, 60.0, 0.0, -1.0)}")
+    == too_short("165 would do")
+}
+
+test "a length that's out of range is refused" {
+  expect complaint(`"yellow": 3`, `"yellow": 3, "length_m": 2050`) == "accepted"
+  expect complaint(`"yellow": 3`, "\"yellow\": 3, \"length_m\": {each("2050.1", `"NaN"`)}")
+    == "approaches: north: length_m: can't be above 2050"
+}
+
+test "drivers who need more than the longest length that can be given still get their default" {
+  var file = json.decode_strict<File>(example)
+  file.drivers.braking = Range { low: 0.5, high: 1.0 }
+  file.approaches[2].speed_kmh = Range { low: 200.0, high: 200.0 }
+  expect verdict(file) == "accepted"
+
+  file.approaches[2].length_m = 2050.0
+  expect verdict(file) == too_short("Leave it out, and its default of about 3226 will do")
+}
+
+// In floats, some of these sums come out a little above the length that's written.
+test "exactly 50 m beyond a detector is enough, and a centimeter less isn't" {
+  var file = json.decode_strict<File>(example)
+  from = each(20_600, 46_200, 97_400, 199_901)
+  for centimeters in from..from + 100 {
+    file.placements["far"]["north"] = [F64(centimeters) / 100.0]
+    file.approaches[2].length_m = F64(centimeters + 5000) / 100.0
+    expect verdict(file) == "accepted"
+
+    file.approaches[2].length_m = F64(centimeters + 4999) / 100.0
+    expect verdict(file) == too_short("{(centimeters + 5000).ceil_div(100)} would do")
+  }
+}
+
+test "exactly 50 m beyond the longest stop is enough, and a centimeter less isn't" {
+  var file = json.decode_strict<File>(example)
+  file.drivers.braking = Range { low: 2.5, high: 3.0 }
+  file.placements["near"] = Map()
+  file.placements.retain((name, _) => name == "near")
+  for meters_a_second in 2..=55 {
+    kmh = F64(36 * meters_a_second) / 10.0
+    centimeters = 160 * meters_a_second + 20 * meters_a_second * meters_a_second + 5000
+    file.approaches[2].speed_kmh = Range { low: 5.0, high: kmh }
+    file.approaches[2].length_m = F64(centimeters) / 100.0
+    expect verdict(file) == "accepted"
+
+    file.approaches[2].length_m = F64(centimeters - 1) / 100.0
+    expect verdict(file) == too_short("{centimeters.ceil_div(100)} would do")
+  }
 }
 
 type Layouts = List<[List<Meters>; 3]> where 2 <= it.size <= 3
 
 test "in any file that's accepted, a placement's numbers are those that it gets alone" (
   layouts: Layouts,
+  has_long_roads: Bool,
   seed: u8,
 ) {
   var file = json.decode_strict<File>(example)
+  if has_long_roads {
+    for edit approach in file.approaches { approach.length_m = 2050.0 }
+  }
+
   file.extensions = [2.5]
   file.placements = Map()
   for at, [east, west, north] in layouts {
@@ -118,7 +194,12 @@ test "in any file that's accepted, a placement's numbers are those that it gets 
   }
 
   conditions = Conditions { duration: 90, seed }
-  together = parse(json.encode(file)) catch _ { return }
+  together = parse(json.encode(file)) catch _ {
+    expect not has_long_roads
+      and layouts.any(layout => layout.any(row => row.any(at => at > 350.0)))
+    return
+  }
+
   for candidate in compare(together, conditions) {
     var alone = copy file
     alone.placements.retain((name, _) => name == candidate.placement)
@@ -153,6 +234,11 @@ test "a clearance is kept as it's written, however long" {
 
 type Movements = List<(ApproachEntry, CrossingEntry)> where 1 <= it.size <= 4
 
+fn slowest_stop(entry: ApproachEntry, drivers: DriversEntry) -> F64 {
+  speed = entry.speed_kmh.high / 3.6
+  speed * (drivers.reaction.high + speed / drivers.braking.low / 2.0)
+}
+
 // The claims on `parse` would also hold if it refused every file.
 test "any file that keeps the rules is accepted" (
   entries: Movements,
@@ -160,7 +246,15 @@ test "any file that keeps the rules is accepted" (
   drivers: DriversEntry,
   flashing_green: Interval,
 ) {
-  approaches = List.filled_by(entries.size, at => ApproachEntry { ..entries[at].0, name: "a{at}" })
+  approaches = List.filled_by(entries.size, at => {
+    var entry = ApproachEntry { ..entries[at].0, name: "a{at}" }
+    if entry.length_m is some(length) and length < slowest_stop(entry, drivers) + 50.0 {
+      entry.length_m = none
+    }
+
+    entry
+  })
+
   crossings = List.filled_by(entries.size, at => CrossingEntry { ..entries[at].1, name: "c{at}" })
   yellows = approaches.map(entry => (Text(entry.name), Interval(entry.yellow)))
     + crossings.map(entry => (Text(entry.name), Interval(0)))
@@ -190,9 +284,7 @@ test "any file that keeps the rules is accepted" (
 
   // Nobody is counted before they're on the road, so the trap mustn't reach beyond it.
   for at, entry in approaches {
-    speed = entry.speed_kmh.high / 3.6
-    slowest_stop = speed * (drivers.reaction.high + speed / drivers.braking.low / 2.0)
-    expect road_of(junction, at).length > slowest_stop
+    expect road_of(junction, at).length > slowest_stop(entry, drivers)
   }
 }
 

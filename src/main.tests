@@ -145,7 +145,7 @@ test "a reader that goes away ends the tool with 141" with scenarios {
 }
 
 // Returns the example, with each of these pieces replaced.
-fn example_with(changes: [(Str, Str)]) -> Text {
+fn example_with(changes: [(Text, Text)]) -> Text {
   var source = Text(example)
   for (piece, replacement) in changes {
     expect source.contains(piece)
@@ -155,13 +155,73 @@ fn example_with(changes: [(Str, Str)]) -> Text {
   source
 }
 
+// Runs a command on j.json, which is the example with these changes.
+fn run_changed(command: Str, changes: [(Text, Text)]) -> CommandResult {
+  write_file("j.json", example_with(changes))
+  run_command(command)
+}
+
+fn adding_field(approach: Str, field: Str) -> (Text, Text) {
+  ("\"name\": \"{approach}\",", "\"name\": \"{approach}\", {field},")
+}
+
+fn adding_placement(placement: Str) -> (Text, Text) { (`"near":`, "{placement}, \"near\":") }
+
 test "a placement that's far out doesn't change the others' rows" with scenarios {
-  distant = example_with([(`"near":`, `"x": {"east": [2000], "west": [2000]}, "near":`)])
+  distant = adding_placement(`"x": {"east": [2000], "west": [2000]}`)
+  long_roads = ["east", "west"].map(name => adding_field(name, `"length_m": 2050`))
+  compare = "compare j.json --duration 2m --csv"
   with_tool(() => {
-    write_file("j.json", distant)
-    before = run_command("compare b1.json --duration 2m --csv")
-    after = run_command("compare j.json --duration 2m --csv")
-    others = after.stdout.lines().filter(row => not row.starts_with("x,"))
-    expect after.exit_code == 2 or others == before.stdout.lines()
+    expect run_changed(compare, [distant]) == too_short("east", 2050)
+
+    before = run_changed(compare, long_roads).stdout
+    after = run_changed(compare, long_roads + [distant]).stdout
+    expect before.lines().size == 46
+    expect after.lines().filter(row => not row.starts_with("x,")) == before.lines()
+  })
+}
+
+fn too_short(approach: Str, enough: Int) -> CommandResult {
+  rule = "length_m has to be 50 m more than each detector's distance and the drivers' longest stop"
+  refusal("j.json: approaches: {approach}: {rule}. {enough} would do")
+}
+
+test "a road that's too short for a detector, or for its drivers to stop, is refused"
+    with scenarios {
+  compare = "compare j.json --duration 60s"
+  with_tool(() => {
+    expect run_changed(compare, [adding_placement(`"x": {"east": [351]}`)])
+      == too_short("east", 401)
+
+    only_near: List<(Text, Text)> = [("[190]", "[40]"), ("[215, 175]", "[40]")]
+    expect run_changed(compare, only_near + [adding_field("east", `"length_m": 203`)])
+      == too_short("east", 204)
+  })
+}
+
+test "each road has its own length" with scenarios {
+  changes = [
+    adding_field("east", `"length_m": 850`),
+    adding_field("west", `"length_m": 265`),
+    adding_placement(`"x": {"east": [800]}`),
+  ]
+  summary = """
+    Movement  Stage  Greens  Arrived  Unfinished  Trapped  Delay (s)
+    east          1      61      534          10        0        9.0
+    west          1      61      411           5        0        6.8
+    north         2      60      155           2        0       17.2
+    walk          2       5        9           0        -       35.0
+
+    Ended by        Greens  Trapped
+    gap                178        0
+    max_green            2        0
+    detector_fault       0        0
+    walk_time            5        0
+    end_of_run           2        0
+
+    """
+  with_tool(() => {
+    expect run_changed("run j.json --placement pair --extension 4 --duration 1h", changes)
+      == CommandResult { stdout: summary }
   })
 }
