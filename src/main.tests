@@ -225,3 +225,45 @@ test "each road has its own length" with scenarios {
       == CommandResult { stdout: summary }
   })
 }
+
+// Everyone takes 2.5 s to react, and north has a short green.
+fn slow_starters(max_green: Seconds) -> List<(Text, Text)> {
+  [
+    (`"extensions"`, `"drivers": {"reaction": {"low": 2.5, "high": 2.5}}, "extensions"`),
+    (`"min_green": 5, "max_green": 20`, "\"min_green\": 2, \"max_green\": {max_green}"),
+  ]
+}
+
+const no_flashing: (Text, Text) = (`"crossings"`, `"flashing_green": 0, "crossings"`)
+const broken_north = "run j.json --placement pair --extension 2.5 --duration 1h --failed north"
+
+test "a green that's too short to move anyone is refused, whatever its flashing" with scenarios {
+  rule = "max_green has to be at least 1 s longer than the drivers' highest reaction of 2.5 s"
+  refused = refusal("j.json: approaches: north: {rule}")
+  with_tool(() => {
+    expect run_changed(broken_north, slow_starters(2) + [no_flashing]) == refused
+    expect run_changed("compare j.json --duration 60s", slow_starters(3.4)) == refused
+  })
+}
+
+test "a green that's just 1 s longer than the reaction serves a failed detector" with scenarios {
+  summary = """
+    Movement  Stage  Greens  Arrived  Unfinished  Trapped  Delay (s)
+    east          1     101      534           6       19        8.7
+    west          1     101      411           6       22        6.0
+    north         2     101      155          44        0      518.1
+    walk          2       6        9           0        -       30.4
+
+    Ended by        Greens  Trapped
+    gap                191       39
+    max_green            9        2
+    detector_fault     101        0
+    walk_time            6        0
+    end_of_run           2        0
+
+    """
+  with_tool(() => {
+    expect run_changed(broken_north, slow_starters(3.5) + [no_flashing])
+      == CommandResult { stdout: summary }
+  })
+}
