@@ -1,4 +1,7 @@
+import ./controller { Controller }
 import ./driver { Spread }
+import ./junction { Junction }
+import ./junction_file
 
 const steady = Driver { cruising_speed: 20.0, reaction: 1.0, braking: 2.5, heeds_flashing: false }
 
@@ -321,4 +324,82 @@ test "whoever is first in a queue moves off one reaction into a green, however m
   }
 
   expect lane.vehicles[0].distance < 0.0
+}
+
+type ShortTime = Seconds where 0.1 <= it <= 7
+type ReactionTime = Seconds where 0.2 <= it <= 5
+type Kmh = Int where 5 <= it <= 200
+type Braking = Int where 1 <= it <= 10
+type PerHour = Int where 300 <= it <= 3600
+
+// The numbers of a junction with one approach, and a crossing that's always asked for.
+data Busy {
+  per_hour: PerHour,
+  speeds: [Kmh; 2],
+  reactions: [ReactionTime; 2],
+  brakings: [Braking; 2],
+  greens: [ShortTime; 2],
+  flashing: Brief,
+  yellow: ShortTime,
+  red_yellow: Brief,
+  walk: ShortTime,
+}
+
+fn range<T: Ordered + Shown + Copy>(ends: [T; 2]) -> Text {
+  "\{\"low\": {min(ends[0], ends[1])}, \"high\": {max(ends[0], ends[1])}}"
+}
+
+fn Busy.file(self) -> Text {
+  """
+    \{
+      "approaches": [\{
+        "name": "road", "per_hour": {@per_hour}, "speed_kmh": {range(@speeds)},
+        "junction_width_m": 10, "yellow": {@yellow},
+        "min_green": {min(@greens[0], @greens[1])}, "max_green": {max(@greens[0], @greens[1])}
+      }],
+      "crossings": [\{"name": "walk", "green": {@walk}}],
+      "clearances": \{"road": \{"walk": {@yellow}}, "walk": \{"road": 0}},
+      "placements": \{"none": \{}},
+      "extensions": [0],
+      "drivers": \{"reaction": {range(@reactions)}, "braking": {range(@brakings)}},
+      "flashing_green": {@flashing},
+      "red_yellow": {@red_yellow}
+    }
+    """
+}
+
+// Runs the approach under the real controller for 10 minutes. For each green that finds a vehicle
+// standing at the line, it says whether that vehicle was over by the yellow.
+fn got_over(junction: Junction, has_fault: Bool, seed: u8) -> List<Bool> {
+  :vehicles(road) = junction.movements[0].traffic else panic("that's the approach")
+  var lane = Lane.new(road, [], random.new(seed)), controller = Controller.new(junction.plan, 0)
+  var reading = Reading {}, standing = Set<Int>(), outcomes = List<Bool>()
+  while controller.signals.now < 600 {
+    controller.decide([Reading { ..reading, has_fault }, Reading { has_pulse: true }])
+    aspect = controller.signals.aspect(0)
+    if aspect == :green and lane.aspect != :green {
+      standing =
+        lane.numbers_where(vehicle => vehicle.speed == 0.0 and 0.0 <= vehicle.distance < 0.5)
+    } else if aspect == :yellow and lane.aspect != :yellow and not standing.is_empty() {
+      outcomes.push(not standing.has_any(lane.numbers_where(vehicle => vehicle.distance >= 0.0)))
+    }
+
+    reading = lane.step(aspect, controller.signals.now)
+    controller.advance()
+  }
+
+  outcomes
+}
+
+test "in any file that's accepted, whoever stands at the line gets over it in the next green" (
+  busy: Busy,
+  has_fault: Bool,
+  seed: u8,
+) {
+  junction = junction_file.parse(busy.file()) catch e {
+    expect e.message.contains("max_green")
+    return
+  }
+
+  expect not got_over(junction, has_fault, seed).has(false)
 }
