@@ -14,9 +14,6 @@
 - **Should the file give the stop-line loop's gap time?** We fix it at 2 s, which suits the default
   drivers. Slower ones leave longer gaps: with reactions of 1.5 to 2.5 s and no other detector, a
   third of a jammed approach's greens end as `gap` with the queue still there.
-- **Should a file be refused if a green can't outlast a driver's reaction?** We accept it. If
-  `max_green` and the flashing together are shorter than someone's reaction, they can block the lane
-  for as long as other stages keep asking. It shows as delay, and as unfinished vehicles.
 
 ## What must always hold
 1. Conflicting movements are never green together.
@@ -28,6 +25,8 @@
 6. A comparison is fair: every run meets the same traffic, and no waiting vehicle is left out of
    the delay.
 7. Adding or removing a placement never changes another placement's numbers.
+8. In any file that's accepted, a vehicle that stands first at the stop line gets over it in that
+   approach's next green, even with a failed detector.
 
 ## Other rules that a user would notice
 - A movement joins the first stage in which it conflicts with nothing, taking the approaches in the

@@ -68,6 +68,9 @@ lengthen a road: the file is refused unless each road is at least 50 m longer th
 than each of its detectors in every placement. **A longer road adds delay,** since nobody overtakes
 and the traffic bunches up, so compare only rows that had the same roads.
 
+An approach's `max_green` has to be at least 1 s longer than the drivers' highest reaction, or a
+green might move nobody. The flashing doesn't count.
+
 ## Why a green ends
 Movements that don't conflict form stages, which take turns. Besides the placement's detectors, each
 approach has a loop at its stop line, which asks for green and holds it until the first gap of 2 s in

@@ -16,6 +16,9 @@ const longest_given_length = 2050.0
 // Distances are floats, so a road that's exactly long enough can come out short by this much.
 const rounding_error = 1e-9
 
+// After reacting to a green, whoever is first needs this long to get over the stop line.
+const moving_off: Seconds = 1
+
 type Name = Text where not it.is_blank(), "can't be blank"
 type Positive = Seconds where 0 < it <= 3600, "must be 0.1 to 3600"
 type Offset = Seconds where it >= 0, "can't be negative"
@@ -197,6 +200,13 @@ pub fn parse(source: [u8]) -> Junction {
     every at, movement in result.movements { has_room_for(movement, at, result.placements) }
   }
 
+  // Each approach's maximum green is at least 1 s longer than anyone's reaction.
+  claim if succeeds and json.decode_strict<File>(source) returns written {
+    every entry in written.approaches {
+      written.drivers.reaction.high <= F64(entry.max_green.units - 10) / 10.0
+    }
+  }
+
   file = json.decode_strict<File>(source) catch e { fail invalid(describe(e, source)) }
   if file.approaches.is_empty() { fail invalid("approaches: there has to be at least one") }
   if file.placements.is_empty() { fail invalid("placements: there has to be at least one") }
@@ -205,6 +215,11 @@ pub fn parse(source: [u8]) -> Junction {
     if file.extensions[..at].has(extension) {
       fail invalid("extensions: {extension} is there twice")
     }
+  }
+
+  if file.approaches.first_where(entry => not file.moves_a_queue(entry.max_green)) is some(entry) {
+    rule = "max_green has to be at least 1 s longer than the drivers' highest reaction"
+    fail invalid("approaches: {entry.name}: {rule} of {file.drivers.reaction.high} s")
   }
 
   names = file.movement_names()
@@ -252,6 +267,12 @@ fn named_field(path: Str, source: [u8]) -> Text? {
   }
 
   none
+}
+
+// Says whether this much steady green gets any driver over the line from a standstill. The second
+// comes off the exact time, since adding it to a float could round.
+fn File.moves_a_queue(self, green: Seconds) -> Bool {
+  @drivers.reaction.high <= to_float(green - moving_off)
 }
 
 // The approaches come first, and then the crossings.

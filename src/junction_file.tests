@@ -175,6 +175,29 @@ test "exactly 50 m beyond the longest stop is enough, and a centimeter less isn'
   }
 }
 
+test "a max_green of exactly 1 s over the highest reaction is enough, and a tenth less isn't" {
+  reaction = Seconds.units(each(2..=50))
+  var file = json.decode_strict<File>(example)
+  file.drivers.reaction = Range { low: 0.2, high: to_float(reaction) }
+  file.approaches[2].min_green = 0.1
+  file.crossings[0].green = 0.1
+  file.approaches[2].max_green = reaction + 1
+  expect verdict(file) == "accepted"
+
+  file.approaches[2].max_green = reaction + 0.9
+  expect verdict(file).starts_with("approaches: north: max_green has to be")
+}
+
+test "max_green has to outlast the default reaction too, and one that's finer than a tenth" {
+  greens = `"min_green": 5, "max_green": 20`
+  expect complaint(greens, `"min_green": 1, "max_green": 2.6`) == "accepted"
+  expect complaint(greens, `"min_green": 1, "max_green": 2.5`).ends_with("reaction of 1.6 s")
+
+  var file = json.decode_strict<File>(example.replace(greens, `"min_green": 1, "max_green": 2.6`))
+  file.drivers.reaction = Range { low: 1.0, high: 1.601 }
+  expect verdict(file).ends_with("reaction of 1.601 s")
+}
+
 type Layouts = List<[List<Meters>; 3]> where 2 <= it.size <= 3
 
 test "in any file that's accepted, a placement's numbers are those that it gets alone" (
@@ -251,6 +274,8 @@ test "any file that keeps the rules is accepted" (
     if entry.length_m is some(length) and length < slowest_stop(entry, drivers) + 50.0 {
       entry.length_m = none
     }
+
+    while to_float(entry.max_green - 1) < drivers.reaction.high { entry.max_green += 0.1 }
 
     entry
   })

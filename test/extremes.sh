@@ -13,7 +13,7 @@ approaches = [
         "speed_kmh": [{"low": 5, "high": 200}, {"low": 200, "high": 200}][n % 2],
         "junction_width_m": [0, 2000][n % 2],
         "min_green": [0.1, 10][n % 2],
-        "max_green": [0.1, 10, 120][n % 3] + 10 * (n % 2),
+        "max_green": [6, 10, 120][n % 3] + 10 * (n % 2),
         "yellow": [0.1, 5][n % 2],
     }
     for n in range(16)
