@@ -267,3 +267,32 @@ test "a green that's just 1 s longer than the reaction serves a failed detector"
       == CommandResult { stdout: summary }
   })
 }
+
+test "a longer queue_gap holds the green for a jam of slow drivers" with scenarios {
+  changes: List<(Text, Text)> = [
+    (`"extensions"`, `"drivers": {"reaction": {"low": 1.5, "high": 2.5}}, "extensions"`),
+    (`"per_hour": 520`, `"per_hour": 1800`),
+    (`"per_hour": 440`, `"per_hour": 0`),
+    adding_field("east", `"queue_gap": 3`),
+    adding_placement(`"none": {}`),
+  ]
+  summary = """
+    Movement  Stage  Greens  Arrived  Unfinished  Trapped  Delay (s)
+    east          1      39     1789         732        1      721.7
+    west          1      38        0           0        0          -
+    north         2      38      155           2        3       37.1
+    walk          2       5        9           0        -       34.6
+
+    Ended by        Greens  Trapped
+    gap                 73        2
+    max_green           40        2
+    detector_fault       0        0
+    walk_time            5        0
+    end_of_run           2        0
+
+    """
+  with_tool(() => {
+    expect run_changed("run j.json --placement none --extension 2.5 --duration 1h", changes)
+      == CommandResult { stdout: summary }
+  })
+}
