@@ -1,3 +1,4 @@
+import ./junction_file
 import ./sample_plans { east, footpath, north, road, t_junction, walk, west }
 import ./signals { Green }
 
@@ -90,6 +91,42 @@ test "the loop at the stop line asks for green, and holds it only until the queu
   latecomer = Spell { movement: east, reading: occupied, from: 15, to: 22 }
   expect greens([queue, latecomer, pulse_at(north, 16)], 60)
     == ["east 2.0-20.1 gap", "north 26.1-64.0 end_of_run"]
+}
+
+const example: Str = embed "../examples/bundesstrasse.json"
+
+type QueueGap = Seconds where 1 <= it <= 10
+type Headway = Seconds where 0.1 <= it <= 11
+type Headways = List<Headway> where it.size <= 6
+
+// North's green begins at 2 s, and then vehicles are on its loop for a tick each.
+test "a loop holds the green until the first gap that's as long as its own approach's queue_gap" (
+  queue_gap: QueueGap,
+  gap_of_east: QueueGap,
+  headways: Headways,
+) {
+  source = example
+    .replace(
+      `"min_green": 5, "max_green": 20`,
+      "\"min_green\": 0.1, \"max_green\": 99, \"queue_gap\": {queue_gap}",
+    )
+    .replace(`"name": "east"`, "\"name\": \"east\", \"queue_gap\": {gap_of_east}")
+  plan = junction_file.parse(source).plan
+
+  var spells: List<Spell> = [pulse_at(north, 0), pulse_at(east, 1)], at: Seconds = 2
+  for headway in headways {
+    at += headway
+    spells.push(Spell { movement: north, reading: occupied, from: at, to: at })
+  }
+
+  var last_of_queue: Seconds = 2
+  for headway in headways {
+    if headway >= queue_gap { break }
+    last_of_queue += headway
+  }
+
+  // The pulse that asked for the green extends it until 3 s, which is never the later time.
+  expect greens(spells, 80, plan)[0] == "north 2.0-{last_of_queue + queue_gap + 4} gap"
 }
 
 test "a crossing gets its fixed time, and only when it's asked for" {
