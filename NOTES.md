@@ -11,9 +11,6 @@
 - **Does the green flash before yellow?** The spec doesn't say, but the maker is Austrian, so it
   flashes for 4 s unless the junction's file says otherwise. That moves the best detector positions
   a long way upstream.
-- **Should the file give the stop-line loop's gap time?** We fix it at 2 s, which suits the default
-  drivers. Slower ones leave longer gaps: with reactions of 1.5 to 2.5 s and no other detector, a
-  third of a jammed approach's greens end as `gap` with the queue still there.
 
 ## What must always hold
 1. Conflicting movements are never green together.
@@ -41,7 +38,8 @@
 - `min_green`, `max_green` and a crossing's `green` are steady green. The flashing comes on top, and
   a green's listed end is the end of its flashing.
 - A maximum is counted from the start of the green, if another stage was already waiting by then.
-- The loop at the stop line stops holding a green once it has been empty for 2 s.
+- The loop at the stop line stops holding a green once it has been empty for its approach's
+  `queue_gap`, which is first counted from the start of the green.
 - A failure lasts for the whole run, and has the same effect whichever of a movement's detectors it's
   in. A crossing's button can fail too, and the crossing then gets its fixed time at every turn.
 - A run starts with empty roads and all signals red. A green that's still going at the end is given

@@ -54,7 +54,7 @@ Times are in seconds, to a tenth. A range is written `{"low": 55, "high": 85}`.
 
 | Field | What it holds |
 |-|-|
-| `approaches` | One for each lane: `name`, vehicles `per_hour`, a range of `speed_kmh`, `junction_width_m` from the stop line to the far side, `min_green`, `max_green` and `yellow`. Optionally, `length_m` |
+| `approaches` | One for each lane: `name`, vehicles `per_hour`, a range of `speed_kmh`, `junction_width_m` from the stop line to the far side, `min_green`, `max_green` and `yellow`. Optionally, `length_m` and `queue_gap` |
 | `crossings` | Optional. Each has a `name` and a fixed `green`, with random requests `per_hour`, listed ones in `requests_at`, or both |
 | `clearances` | The table of conflicts. `"east": {"north": 6}` keeps 6 s between the end of east's green and the start of north's, yellow included. Give both directions |
 | `placements` | For each named placement, each approach's detectors, in meters before the stop line |
@@ -73,8 +73,10 @@ green might move nobody. The flashing doesn't count.
 
 ## Why a green ends
 Movements that don't conflict form stages, which take turns. Besides the placement's detectors, each
-approach has a loop at its stop line, which asks for green and holds it until the first gap of 2 s in
-the queue. An approach stays green while no other stage is waiting.
+approach has a loop at its stop line, which asks for green and holds it until the first gap in the
+queue that lasts `queue_gap`. That's 2 s unless the approach gives another time, from 1 to 10 s.
+Slow drivers need more, or their green ends with the queue still there. An approach stays green
+while no other stage is waiting.
 
 | Reason | Meaning |
 |-|-|

@@ -7,9 +7,6 @@ import ./seconds { Interval, Seconds }
 import ./signals { Reason, Signals }
 import ./waits
 
-// A queue is taken to have gone once the loop at the stop line has been empty for this long.
-const queue_gap: Seconds = 2
-
 // What one movement's detectors report during one tick.
 pub data Reading {
   has_pulse: Bool = false,    // A vehicle passed an advance detector, or the button was pressed.
@@ -177,7 +174,9 @@ fn Controller.extend_greens(edit self, readings: [Reading]) {
 
     // The loop holds the green only for the queue. After one gap, it's ignored until the next
     // green.
-    if reading.is_occupied and now < demand.queue_until { demand.queue_until = now + queue_gap }
+    if reading.is_occupied and now < demand.queue_until {
+      demand.queue_until = now + @signals.plan.timings[movement].queue_gap
+    }
   }
 }
 
@@ -420,9 +419,10 @@ fn Controller.start_greens(edit self) {
     invariant @turn_can_go_on()
 
     if @demands[movement].is_due and @signals.try_start(movement) {
-      start = @signals.now + @signals.plan.timings[movement].red_yellow
+      timing = @signals.plan.timings[movement]
+      queue_until = @signals.now + timing.red_yellow + timing.queue_gap
       edit demand = @demands[movement]
-      demand = Demand { extended_until: demand.extended_until, queue_until: start + queue_gap }
+      demand = Demand { extended_until: demand.extended_until, queue_until }
     }
   }
 }

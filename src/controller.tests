@@ -212,6 +212,7 @@ data Times {
   extra_green: Brief,
   flashing: Brief,
   yellow: Brief,
+  queue_gap: QueueGap,
 }
 
 type Brief = Seconds where 0 <= it <= 6
@@ -227,6 +228,7 @@ fn Times.timing(self) -> Timing {
     max_green: min_green + @extra_green,
     flashing: @flashing,
     yellow: @yellow,
+    queue_gap: @queue_gap,
   }
 }
 

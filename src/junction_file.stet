@@ -21,6 +21,7 @@ const moving_off: Seconds = 1
 
 type Name = Text where not it.is_blank(), "can't be blank"
 type Positive = Seconds where 0 < it <= 3600, "must be 0.1 to 3600"
+type QueueGap = Seconds where 1 <= it <= 10, "must be 1 to 10"
 type Offset = Seconds where it >= 0, "can't be negative"
 type PerHour = F64 where 0.0 <= it <= 3600.0, "must be 0 to 3600"
 type Meters = F64 where 0.0 <= it <= 2000.0, "must be 0 to 2000"
@@ -41,6 +42,7 @@ data ApproachEntry {
   max_green: Positive,
   yellow: Positive,
   length_m: Length? = none,
+  queue_gap: QueueGap = 2,
 } where min_green <= max_green, "min_green can't be above max_green"
 
 data CrossingEntry {
@@ -105,6 +107,7 @@ spec fn File.has_times_of(self, plan: Plan) -> Bool {
       and timing.max_green == entry.max_green
       and timing.flashing == @flashing_green
       and timing.yellow == entry.yellow
+      and timing.queue_gap == entry.queue_gap
   }
 
   are_approaches_kept and every at, entry in @crossings {
@@ -257,12 +260,14 @@ fn describe(error: json.Error, source: [u8]) -> Text {
   "{place else error.path}: {error.reason}"
 }
 
-// The decoder knows an approach only by its position, and a bad `length_m` has to give its name.
+// The decoder knows an approach only by its position, and these fields' refusals have to name it.
 fn named_field(path: Str, source: [u8]) -> Text? {
   document = json.parse(source)
   for at, entry in document.at("approaches").items().list() {
-    if path == "approaches[{at}].length_m" {
-      return "approaches: {entry.at("name").text()}: length_m"
+    for field in ["length_m", "queue_gap"] {
+      if path == "approaches[{at}].{field}" {
+        return "approaches: {entry.at("name").text()}: {field}"
+      }
     }
   }
 
@@ -295,6 +300,7 @@ fn File.timings(self) -> List<Timing> {
     max_green: entry.max_green,
     flashing: @flashing_green,
     yellow: entry.yellow,
+    queue_gap: entry.queue_gap,
   })
 
   crossings = @crossings.map(entry => Timing {
@@ -304,6 +310,7 @@ fn File.timings(self) -> List<Timing> {
     max_green: entry.green,
     flashing: @flashing_green,
     yellow: 0,
+    queue_gap: 0,
   })
 
   approaches + crossings

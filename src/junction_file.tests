@@ -35,10 +35,19 @@ test "the example is read as it's written" {
     max_green: 20,
     flashing: 4,
     yellow: 3,
+    queue_gap: 2,
   }
 
-  expect junction.plan.timings[3]
-    == Timing { kind: :crossing, red_yellow: 0, min_green: 6, max_green: 6, flashing: 4, yellow: 0 }
+  expect junction.plan.timings[3] == Timing {
+    kind: :crossing,
+    red_yellow: 0,
+    min_green: 6,
+    max_green: 6,
+    flashing: 4,
+    yellow: 0,
+    queue_gap: 0,
+  }
+
   expect junction.placements[2].detectors == [[215.0, 175.0], [215.0, 175.0], [115.0], []]
   expect junction.extensions == [1.5, 2.5, 4]
   expect road_of(junction, 2) == Road {
@@ -196,6 +205,21 @@ test "max_green has to outlast the default reaction too, and one that's finer th
   var file = json.decode_strict<File>(example.replace(greens, `"min_green": 1, "max_green": 2.6`))
   file.drivers.reaction = Range { low: 1.0, high: 1.601 }
   expect verdict(file).ends_with("reaction of 1.601 s")
+}
+
+test "a queue_gap is 1 to 10 s, to a tenth, and any other is refused" {
+  (value, reason) = each(
+    ("0.9", "must be 1 to 10"),
+    ("10.1", "must be 1 to 10"),
+    ("-2", "must be 1 to 10"),
+    ("2.55", "must have at most 1 digits after the point"),
+    ("null", "is null"),
+    (`"long"`, "must be a number"),
+  )
+  expect complaint(`"yellow": 3`, "\"yellow\": 3, \"queue_gap\": {value}")
+    == "approaches: north: queue_gap: {reason}"
+  expect complaint(`"yellow": 3`, `"yellow": 3, "queue_gap": 1`) == "accepted"
+  expect complaint(`"yellow": 3`, `"yellow": 3, "queue_gap": 10`) == "accepted"
 }
 
 type Layouts = List<[List<Meters>; 3]> where 2 <= it.size <= 3

@@ -328,6 +328,7 @@ test "whoever is first in a queue moves off one reaction into a green, however m
 
 type ShortTime = Seconds where 0.1 <= it <= 7
 type ReactionTime = Seconds where 0.2 <= it <= 5
+type QueueGap = Seconds where 1 <= it <= 10
 type Kmh = Int where 5 <= it <= 200
 type Braking = Int where 1 <= it <= 10
 type PerHour = Int where 300 <= it <= 3600
@@ -342,6 +343,7 @@ data Busy {
   flashing: Brief,
   yellow: ShortTime,
   red_yellow: Brief,
+  queue_gap: QueueGap,
   walk: ShortTime,
 }
 
@@ -354,7 +356,7 @@ fn Busy.file(self) -> Text {
     \{
       "approaches": [\{
         "name": "road", "per_hour": {@per_hour}, "speed_kmh": {range(@speeds)},
-        "junction_width_m": 10, "yellow": {@yellow},
+        "junction_width_m": 10, "yellow": {@yellow}, "queue_gap": {@queue_gap},
         "min_green": {min(@greens[0], @greens[1])}, "max_green": {max(@greens[0], @greens[1])}
       }],
       "crossings": [\{"name": "walk", "green": {@walk}}],

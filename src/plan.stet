@@ -11,6 +11,7 @@ pub data Timing {
   max_green: Interval,  // The longest that steady green goes on while another stage is waiting.
   flashing: Interval,
   yellow: Interval,
+  queue_gap: Interval,  // A queue has gone once the loop at the stop line is empty for this long.
 }
 
 // `clearances` holds a pair `(ending, starting)` if those movements conflict. Its value is the time

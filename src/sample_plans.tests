@@ -14,6 +14,7 @@ pub const road = Timing {
   max_green: 20,
   flashing: 4,
   yellow: 3,
+  queue_gap: 2,
 }
 
 pub const footpath = Timing {
@@ -23,6 +24,7 @@ pub const footpath = Timing {
   max_green: 6,
   flashing: 4,
   yellow: 0,
+  queue_gap: 0,
 }
 
 // A main road that runs east and west, a side road, and a crossing over the main road.
