@@ -329,6 +329,7 @@ test "whoever is first in a queue moves off one reaction into a green, however m
 type ShortTime = Seconds where 0.1 <= it <= 7
 type ReactionTime = Seconds where 0.2 <= it <= 5
 type QueueGap = Seconds where 1 <= it <= 10
+type RedYellow = Seconds where 0 <= it <= 60
 type Kmh = Int where 5 <= it <= 200
 type Braking = Int where 1 <= it <= 10
 type PerHour = Int where 300 <= it <= 3600
@@ -342,7 +343,7 @@ data Busy {
   greens: [ShortTime; 2],
   flashing: Brief,
   yellow: ShortTime,
-  red_yellow: Brief,
+  red_yellow: RedYellow,
   queue_gap: QueueGap,
   walk: ShortTime,
 }
@@ -404,4 +405,23 @@ test "in any file that's accepted, whoever stands at the line gets over it in th
   }
 
   expect not got_over(junction, has_fault, seed).has(false)
+}
+
+// The straggler is still on the loop as red and yellow begins, and then leaves it empty for 2 s.
+test "a vehicle that comes to the line behind a straggler gets over it in the next green" {
+  busy = Busy {
+    per_hour: 300,
+    speeds: [5, 15],
+    reactions: [0.2, 0.6],
+    brakings: [1, 1],
+    greens: [0.1, 3],
+    flashing: 0,
+    yellow: 0.1,
+    red_yellow: 12,
+    queue_gap: 2,
+    walk: 0.2,
+  }
+
+  outcomes = got_over(junction_file.parse(busy.file()), false, 0)
+  expect outcomes.size > 15 and not outcomes.has(false)
 }
