@@ -129,6 +129,37 @@ test "a loop holds the green until the first gap that's as long as its own appro
   expect greens(spells, 80, plan)[0] == "north 2.0-{last_of_queue + queue_gap + 4} gap"
 }
 
+type RedYellow = Seconds where 0 <= it <= 30
+type Moments = List<RedYellow> where it.size <= 4
+
+// The example's drivers take up to 1.6 s to react, and a second more to get over the line.
+test "whatever a loop saw earlier, a vehicle that's waiting on it gets time to move off" (
+  red_yellow: RedYellow,
+  min_green: Headway,
+  flashing: Brief,
+  queue_gap: QueueGap,
+  stragglers: Moments,
+  waited: Headway,
+) {
+  source = example
+    .replace(`"min_green": 5`, "\"min_green\": {min_green}, \"queue_gap\": {queue_gap}")
+    .replace(
+      `"extensions"`,
+      "\"red_yellow\": {red_yellow}, \"flashing_green\": {flashing}, \"extensions\"",
+    )
+  var controller = Controller.new(junction_file.parse(source).plan, 0)
+  while controller.signals.now < red_yellow + 2.6 {
+    now = controller.signals.now
+    var readings = [Reading {}; 4]
+    is_passing = now == 0 or stragglers.any(at => at == now)
+    readings[north].is_occupied = is_passing or now >= red_yellow - waited
+    readings[east].has_pulse = now > 0
+    controller.decide(readings)
+    expect (controller.signals.aspect(north) is :green | :flashing_green) == (now >= red_yellow)
+    controller.advance()
+  }
+}
+
 test "a crossing gets its fixed time, and only when it's asked for" {
   expect greens([pulse_at(east, 0), pulse_at(walk, 1)], 40)
     == ["east 2.0-11.0 gap", "north 17.0-44.0 end_of_run", "walk 16.0-26.0 walk_time"]
