@@ -11,6 +11,10 @@
 - **Does the green flash before yellow?** The spec doesn't say, but the maker is Austrian, so it
   flashes for 4 s unless the junction's file says otherwise. That moves the best detector positions
   a long way upstream.
+- **Should a gap on the loop during red and yellow ever count as the end of the queue?** It does, so
+  that old files keep their answers, except where rule 8 is at stake: on an approach whose
+  `min_green` and flashing together aren't 1 s longer than the highest reaction. Only there, and
+  only with a `red_yellow` over 2 s, can an old file's answers differ from those of earlier versions.
 
 ## What must always hold
 1. Conflicting movements are never green together.
@@ -39,7 +43,8 @@
   a green's listed end is the end of its flashing.
 - A maximum is counted from the start of the green, if another stage was already waiting by then.
 - The loop at the stop line stops holding a green once it has been empty for its approach's
-  `queue_gap`, which is first counted from the start of the green.
+  `queue_gap`. That's counted from the start of the green, or from the last vehicle to leave the
+  loop since red and yellow began.
 - A failure lasts for the whole run, and has the same effect whichever of a movement's detectors it's
   in. A crossing's button can fail too, and the crossing then gets its fixed time at every turn.
 - A run starts with empty roads and all signals red. A green that's still going at the end is given

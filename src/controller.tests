@@ -129,6 +129,15 @@ test "a loop holds the green until the first gap that's as long as its own appro
   expect greens(spells, 80, plan)[0] == "north 2.0-{last_of_queue + queue_gap + 4} gap"
 }
 
+test "a gap during red and yellow counts, unless the green needs its loop to move anyone" {
+  (needs_loop, end) = each((false, "19.0"), (true, "26.0"))
+  var plan = t_junction()
+  plan.timings[east] = Timing { ..road, red_yellow: 10, needs_loop }
+  straggler = Spell { movement: east, reading: occupied, from: 0, to: 1 }
+  queue = Spell { movement: east, reading: occupied, from: 8, to: 20 }
+  expect greens([straggler, queue, pulse_at(north, 1)], 23, plan)[0] == "east 10.0-{end} gap"
+}
+
 type RedYellow = Seconds where 0 <= it <= 30
 type Moments = List<RedYellow> where it.size <= 4
 

@@ -274,7 +274,7 @@ fn named_field(path: Str, source: [u8]) -> Text? {
   none
 }
 
-// Says whether this much steady green gets any driver over the line from a standstill. The second
+// Says whether this much green gets any driver over the line from a standstill. The second
 // comes off the exact time, since adding it to a float could round.
 fn File.moves_a_queue(self, green: Seconds) -> Bool {
   @drivers.reaction.high <= to_float(green - moving_off)
@@ -301,6 +301,7 @@ fn File.timings(self) -> List<Timing> {
     flashing: @flashing_green,
     yellow: entry.yellow,
     queue_gap: entry.queue_gap,
+    needs_loop: not @moves_a_queue(entry.min_green + @flashing_green),
   })
 
   crossings = @crossings.map(entry => Timing {
