@@ -230,11 +230,19 @@ fn Lane.entry_speed(self) -> F64? {
   if safe >= min(wanted, ahead.speed) { min(wanted, safe) } else { none }
 }
 
+spec fn passes_a_detector(before: Vehicle, after: Vehicle, detectors: [F64]) -> Bool {
+  any detector in detectors { after.distance < detector and detector <= before.distance }
+}
+
 fn Lane.drive(edit self, now: Seconds) -> Reading {
   claim @vehicles.size == old @vehicles.size
   claim every at, vehicle in @vehicles {
     if vehicle.is_stopping { may_be_stopping((old @vehicles)[at]) }
   }
+
+  // Every detector sends a pulse as a vehicle passes it, and nothing else does.
+  claim result.has_pulse
+    == any at, vehicle in @vehicles { passes_a_detector((old @vehicles)[at], vehicle, @detectors) }
 
   green_age = to_float(now - @green_since)
   flashing_left = @road.flashing - to_float(now - @aspect_since)

@@ -54,6 +54,16 @@ test "a vehicle gives each detector one pulse, and loses no time at a green" {
   expect lane.departed == 1 and lane.delay == 0.0
 }
 
+test "each of any number of detectors sends a pulse, in whatever order they're listed" (
+  positions: List<u8>,
+) {
+  // The vehicle covers 2 m in a tick.
+  var lane = lone(steady, 300.5, positions.map(meters => F64(meters)))
+  for tenths, reading in lane.show(:green, 0, 20) {
+    expect reading.has_pulse == positions.any(meters => (300 - Int(meters)) / 2 == tenths)
+  }
+}
+
 test "a vehicle waits on the loop at a red, and moves off after its driver's reaction time" {
   var lane = lone(steady, 200.0)
   expect lane.show(:red, 0, 60).last()?.is_occupied == true

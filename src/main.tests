@@ -296,3 +296,26 @@ test "a longer queue_gap holds the green for a jam of slow drivers" with scenari
       == CommandResult { stdout: summary }
   })
 }
+
+test "a placement's third detector counts too" with scenarios {
+  three = adding_placement(`"three": {"east": [215, 175, 130], "west": [215, 175, 130]}`)
+  summary = """
+    Movement  Stage  Greens  Arrived  Unfinished  Trapped  Delay (s)
+    east          1      65      534           5        1        8.1
+    west          1      65      411           8        1        7.8
+    north         2      64      155           2        0       18.9
+    walk          2       5        9           0        -       22.2
+
+    Ended by        Greens  Trapped
+    gap                192        2
+    max_green            0        0
+    detector_fault       0        0
+    walk_time            5        0
+    end_of_run           2        0
+
+    """
+  with_tool(() => {
+    expect run_changed("run j.json --placement three --extension 2 --duration 1h", [three])
+      == CommandResult { stdout: summary }
+  })
+}
