@@ -41,6 +41,7 @@
   first. One that reaches it with no traffic of its own records `gap`.
 - `min_green`, `max_green` and a crossing's `green` are steady green. The flashing comes on top, and
   a green's listed end is the end of its flashing.
+- A pulse that comes before a green still extends it, for what's left of its extension time.
 - A maximum is counted from the start of the green, if another stage was already waiting by then.
 - The loop at the stop line stops holding a green once it has been empty for its approach's
   `queue_gap`. That's counted from the start of the green, or from the last vehicle to leave the

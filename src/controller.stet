@@ -84,6 +84,23 @@ spec fn Controller.has_requests_of(self, before: Controller) -> Bool {
   }
 }
 
+spec fn Controller.has_extensions_of(self, before: Controller) -> Bool {
+  every movement, demand in before.demands {
+    @demands.get(movement)?.extended_until == demand.extended_until
+  }
+}
+
+spec fn Controller.has_extensions_after(self, before: Controller, readings: [Reading]) -> Bool {
+  every movement, reading in readings {
+    until = @demands.get(movement)?.extended_until
+    if reading.has_pulse {
+      until is some(at) and at.units == before.signals.now.units + before.extension.units
+    } else {
+      until == before.demands.get(movement)?.extended_until
+    }
+  }
+}
+
 pub fn Controller.is_requested(self, movement: Size) -> Bool {
   @demands[movement].requested_at is not none
 }
@@ -116,6 +133,10 @@ pub fn Controller.decide(edit self, readings: [Reading]) {
   } by {
     deciding_keeps_serving(old self, self, movement)
   }
+
+  // A pulse extends the green by the time that's being tried, and nothing else moves that timer.
+  // So one that comes before its green still extends it, for what's left of that time.
+  claim @has_extensions_after(old self, readings)
 
   // Each green ends just when it's due to, once this tick's pulses have had their effect.
   claim every at, green in old @signals.greens {
@@ -156,16 +177,7 @@ pub fn Controller.finish(take self) -> Signals {
 
 fn Controller.extend_greens(edit self, readings: [Reading]) {
   claim @has_requests_of(old self) and identical(@signals, old @signals)
-
-  // A pulse extends the green by the time that's being tried, and nothing else moves that timer.
-  claim every movement, reading in readings {
-    @demands.get(movement)?.extended_until
-      == if reading.has_pulse {
-        @signals.now + @extension
-      } else {
-        (old @demands).get(movement)?.extended_until
-      }
-  }
+  claim @has_extensions_after(old self, readings)
 
   now = @signals.now
   for movement, reading in readings {
@@ -337,6 +349,7 @@ fn Controller.oldest_rival_request(self) -> Seconds? {
 
 fn Controller.take_requests(edit self, readings: [Reading]) {
   claim identical(@signals, old @signals) and @keeps_requests_of(old self)
+  claim @has_extensions_of(old self)
   claim every movement, reading in readings {
     if asks_for_green(reading, @signals, movement) { @is_in_hand(movement) }
   }
@@ -355,6 +368,7 @@ fn Controller.take_requests(edit self, readings: [Reading]) {
 fn Controller.give_turns(edit self) {
   proved require @greens_can_go_on()
   claim @turn_can_go_on() and @has_requests_of(old self) and identical(@signals, old @signals)
+  claim @has_extensions_of(old self)
 
   is_unopposed = @oldest_rival_request() is none
   if not is_unopposed {
@@ -413,7 +427,7 @@ fn Controller.next_stage(self) -> Size {
 fn Controller.start_greens(edit self) {
   proved require @turn_can_go_on()
   claim every at, green in old @signals.greens { @signals.greens[at] == green }
-  claim @has_decided() and @keeps_requests_of(old self)
+  claim @has_decided() and @keeps_requests_of(old self) and @has_extensions_of(old self)
   claim every movement in 0..@demands.size {
     if (old self).signals.has_open(movement) { @signals.has_open(movement) }
   }

@@ -57,6 +57,29 @@ test "each pulse extends the green, and one that comes too late is a request" {
   ]
 }
 
+type LongExtension = Seconds where 0 <= it <= 30
+
+// East's minimum is over at 7 s, and north's green begins 6 s after the flashing that follows.
+test "a pulse that comes before a green extends it for what's left of its time" (
+  extension: LongExtension,
+  before_green: Headway,
+) {
+  pulse_time = 17 - before_green
+  var controller = Controller.new(t_junction(), extension)
+  while controller.signals.now < 50 {
+    now = controller.signals.now
+    var readings = [Reading {}; 4]
+    readings[east].is_occupied = now == 0 or now == 18
+    readings[north] = Reading { is_occupied: now == 1, has_pulse: now == pulse_time }
+    controller.decide(readings)
+    controller.advance()
+  }
+
+  green = controller.finish().greens[1]
+  expect green.movement == north and green.start == 17
+  expect green.ending?.at == (pulse_time + extension).clamp(22, 38) + 4
+}
+
 test "the maximum is counted from the rival's request" {
   stream = Spell { movement: east, reading: pulse, from: 0, to: 200 }
   expect greens([stream, pulse_at(north, 100)], 130)[0] == "east 2.0-124.0 max_green"

@@ -319,3 +319,25 @@ test "a placement's third detector counts too" with scenarios {
       == CommandResult { stdout: summary }
   })
 }
+
+test "a long extension carries a pulse from the red into the green" with scenarios {
+  summary = """
+    Movement  Stage  Greens  Arrived  Unfinished  Trapped  Delay (s)
+    east          1      41      534           6        0        9.4
+    west          1      41      411           6        0        8.5
+    north         2      40      155           2        0       28.7
+    walk          2       6        9           0        -       38.9
+
+    Ended by        Greens  Trapped
+    gap                 50        0
+    max_green           70        0
+    detector_fault       0        0
+    walk_time            6        0
+    end_of_run           2        0
+
+    """
+  with_tool(() => {
+    expect run_command("run b1.json --placement far --extension 15 --duration 1h")
+      == CommandResult { stdout: summary }
+  })
+}
