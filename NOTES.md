@@ -1,16 +1,6 @@
 # Notes
 
 ## Open questions about the spec
-- **When has a driver "cleared the junction"?** We take it to mean over the stop line before red,
-  and out of the far side before any conflicting green may begin. Asking for the far side by the end
-  of yellow would count many more drivers as trapped.
-- **Does a standing request also extend the green?** We say yes, up to the maximum. Otherwise a busy
-  approach with a failed detector would get only its minimum green, and its queue would never clear.
-- **How does the controller learn that a detector has failed?** We assume that the detector reports
-  its own fault. One that goes silent without saying so isn't simulated.
-- **Does the green flash before yellow?** The spec doesn't say, but the maker is Austrian, so it
-  flashes for 4 s unless the junction's file says otherwise. That moves the best detector positions
-  a long way upstream.
 - **Should a gap on the loop during red and yellow ever count as the end of the queue?** It does, so
   that old files keep their answers, except where rule 8 is at stake: on an approach whose
   `min_green` and flashing together aren't 1 s longer than the highest reaction. Only there, and
@@ -30,6 +20,10 @@
    approach's next green, even with a failed detector.
 
 ## Other rules that a user would notice
+- A driver has cleared the junction if they're over the stop line before red, and out of the far
+  side before any conflicting green may begin.
+- A failed detector reports its own fault, and its standing request holds the green to its maximum.
+- The green flashes for 4 s before yellow, unless the junction's file says otherwise.
 - A movement joins the first stage in which it conflicts with nothing, taking the approaches in the
   file's order and then the crossings. A stage with no request is skipped.
 - When a stage's turn comes, all of its approaches go. A crossing goes only if it was asked for by

@@ -48,6 +48,8 @@ by about √n with the traffic, so settle a close call with a longer run, or ano
 `run` shows one run by movement, and why its greens ended. `--greens` lists each green instead. The
 exit code is 2 for a bad file or option, and 3 if the output couldn't be written.
 
+A failed detector reports its own fault. **One that fails silently isn't simulated.**
+
 ## The junction's file
 Start from [examples/bundesstrasse.json](examples/bundesstrasse.json), whose numbers are made up.
 Times are in seconds, to a tenth. A range is written `{"low": 55, "high": 85}`.
@@ -89,9 +91,13 @@ while no other stage is waiting.
 ## What's proved, and what's tested
 **Proved of any file that's accepted,** starting from its decoded JSON:
 - The signal plan has a conflict just where the file has one, with exactly the file's clearance. Its
-  greens and yellows are the file's too.
+  greens, yellows and queue gaps are the file's too.
 - Each approach has the file's traffic rate, drivers, yellow and width. The time by which its drivers
   have to be out is the shortest clearance in its row.
+- Each road has the length that the file gives, or else the default, whatever the placements are.
+  It's at least 50 m longer than its drivers' longest stop and each of its detectors, give or take a
+  nanometer of rounding. The formula for that stop is only tested.
+- Each approach's `max_green` is at least 1 s longer than the highest reaction.
 
 **Proved of the signals,** for any plan and any detector readings:
 - Conflicting movements are never green together, nor is one green during the other's yellow.
@@ -99,8 +105,10 @@ while no other stage is waiting.
   shorter than its minimum. The lamps show each recorded green in full, and its whole yellow.
 - Every green of a finished run has exactly one recorded reason, which is never replaced.
 - The controller ends a green just when the table above says, and records that reason. The maximum
-  is counted from the oldest request of another stage. How long the detectors go on extending a
+  is counted from the oldest request of another stage. How long the loop at the stop line holds a
   green, and which of a stage's movements go in its turn, are only tested.
+- A pulse extends the green until one extension time after it, even if it came before the green.
+  Only another pulse moves that time.
 - A failed detector, a pulse, or a vehicle on the loop at a red leaves its movement with a green or a
   request for one. Only a green clears a request. The next stage has a request, and none that has
   one is passed over.
@@ -114,6 +122,8 @@ while no other stage is waiting.
 - When vehicles and people come, and who drives each vehicle, depend only on the junction and the
   seed. The placement, the extension time, a failure and the signals can't change them.
 - Every vehicle that has arrived is counted as waiting to enter, on the road or gone.
+- As a lane's vehicles move, there's a pulse just when one passes any of its detectors. Handing that
+  pulse to the controller is only tested.
 - As a lane is shown a yellow, it counts each driver who can neither stop comfortably nor clear the
   junction, and nobody else. That leaves out those who are over the line, or have already chosen to
   stop, which a driver on the road can do only while it's comfortable. A comparison's score adds up
@@ -129,10 +139,12 @@ and no clearance is shorter than its yellow.
 **Only tested:**
 - Decoding the JSON and its defaults, that a valid file is accepted, and reading the detectors'
   positions, the extension times and the crossings' requests.
-- How vehicles move, what the detectors see of them, and that each lane is shown its own signal. So
-  it's proved that an approach gets its greens, and only tested that its queue then leaves.
+- How vehicles move, what the loop sees of them, and that each lane is shown its own signal. So it's
+  proved that an approach gets its greens, and only tested that whoever stands first at the line
+  gets over it in the next one.
 - The vehicles' delay, which is compared with each one's time and distance, and the means.
-- That `compare` gives all of its runs the same seed and duration, and how it ranks them.
+- That `compare` gives all of its runs the same seed and duration, that a placement's numbers are
+  those that it gets alone, and how it ranks them.
 - The options, and printing the reports.
 
 The drivers are a model, which hasn't been calibrated against a real junction.
