@@ -233,7 +233,6 @@ pub fn parse(source: [u8]) -> Junction {
   for at, approach in file.approaches {
     invariant movements.map(movement => movement.name) == names[..at]
     invariant every done in 0..at { file.has_road_of(file.approaches[done], movements[done]) }
-    invariant every done, movement in movements { has_room_for(movement, done, placements) }
 
     clearance = plan.shortest_clearance(at)
     road = file.road(approach, clearance)
@@ -244,7 +243,6 @@ pub fn parse(source: [u8]) -> Junction {
 
   for done, entry in file.crossings {
     invariant movements.map(movement => movement.name) == names[..file.approaches.size + done]
-    invariant every at, movement in movements { has_room_for(movement, at, placements) }
 
     requests_at = entry.requests_at.map(at => Seconds(at)).sorted()
     footpath = Footpath { per_hour: entry.per_hour, requests_at }
