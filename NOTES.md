@@ -2,9 +2,9 @@
 
 ## Open questions about the spec
 - **Should a gap on the loop during red and yellow ever count as the end of the queue?** It does, so
-  that old files keep their answers, except where rule 8 is at stake: on an approach whose
-  `min_green` and flashing together aren't 1 s longer than the highest reaction. Only there, and
-  only with a `red_yellow` over 2 s, can an old file's answers differ from those of earlier versions.
+  that old files keep their answers. The exception is an approach whose `min_green` and flashing
+  together aren't 1 s longer than the highest reaction, since that would break rule 8. There we put
+  rule 8 first, so such a file's answers can differ from before if its `red_yellow` is over 2 s.
 
 ## What must always hold
 1. Conflicting movements are never green together.
