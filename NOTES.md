@@ -1,13 +1,10 @@
 # Notes
 
 ## Open questions about the spec
-- **Should a gap on the loop during red and yellow ever count as the end of the queue?** It does, so
-  that old files keep their answers. The exception is an approach whose `min_green` and flashing
-  together aren't 1 s longer than the highest reaction, since that would break rule 8. There we put
-  rule 8 first, so such a file's answers can differ from before if its `red_yellow` is over 2 s.
+None.
 
 ## What must always hold
-1. Conflicting movements are never green together.
+1. Conflicting movements are never green together, whatever the stages.
 2. A clearance time is never shortened.
 3. Every green ends with exactly one recorded reason.
 4. A failed detector is a standing request, so its approach still gets served.
@@ -18,28 +15,38 @@
 7. Adding or removing a placement never changes another placement's numbers.
 8. In any file that's accepted, a vehicle that stands first at the stop line gets over it in that
    approach's next green, even with a failed detector.
+9. An approach that's in two stages whose turns follow each other gets no flashing or yellow between
+   them.
+10. Every request, a failed detector's too, is granted within one turn for each stage and one more
+    change, even beside a green that stays.
 
 ## Other rules that a user would notice
 - A driver has cleared the junction if they're over the stop line before red, and out of the far
   side before any conflicting green may begin.
 - A failed detector reports its own fault, and its standing request holds the green to its maximum.
 - The green flashes for 4 s before yellow, unless the junction's file says otherwise.
-- A movement joins the first stage in which it conflicts with nothing, taking the approaches in the
-  file's order and then the crossings. A stage with no request is skipped.
+- If the file has no `stages`, a movement joins the first stage in which it conflicts with nothing,
+  taking the approaches in the file's order and then the crossings.
+- A refusal of `stages` gives the first fault that's found. Movements that are in no stage are all
+  named together.
 - When a stage's turn comes, all of its approaches go. A crossing goes only if it was asked for by
   then, or is asked for while no other stage is waiting. If a run's first request is in the first
   stage, only those who ask go in that turn.
 - A placement may leave an approach out, which then has only its loop at the stop line. A movement
-  that the table of conflicts leaves out conflicts with nothing, and goes with the first stage.
-- A stage's approaches end together, at a gap on all of them, unless one reaches its own maximum
-  first. One that reaches it with no traffic of its own records `gap`.
+  that the table of conflicts leaves out conflicts with nothing, and so goes with the first stage
+  unless the file has `stages`.
+- A stage's approaches end together, at a gap on all that don't stay, unless one that isn't shared
+  reaches its own maximum first. One that reaches it with no traffic of its own records `gap`.
+- A movement whose turn has come holds the stage until it's granted its green, even if the next
+  stage has it too.
+- A request counts toward which stage is next at once, but ends a green 0.1 s later at the soonest.
 - `min_green`, `max_green` and a crossing's `green` are steady green. The flashing comes on top, and
   a green's listed end is the end of its flashing.
 - A pulse that comes before a green still extends it, for what's left of its extension time.
 - A maximum is counted from the start of the green, if another stage was already waiting by then.
 - The loop at the stop line stops holding a green once it has been empty for its approach's
   `queue_gap`. That's counted from the start of the green, or from the last vehicle to leave the
-  loop since red and yellow began.
+  loop since then. A gap before the green never counts.
 - A failure lasts for the whole run, and has the same effect whichever of a movement's detectors it's
   in. A crossing's button can fail too, and the crossing then gets its fixed time at every turn.
 - A run starts with empty roads and all signals red. A green that's still going at the end is given
