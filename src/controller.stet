@@ -184,14 +184,10 @@ fn Controller.extend_greens(edit self, readings: [Reading]) {
     edit demand = @demands[movement]
     if reading.has_pulse { demand.extended_until = now + @extension }
 
-    if not reading.is_occupied { continue }
-
     // The loop holds the green only for the queue. After one gap, it's ignored until the next
-    // green. A gap during red and yellow doesn't count if that could strand whoever comes next.
-    timing = @signals.plan.timings[movement]
-    if now < demand.queue_until
-        or (timing.needs_loop and @signals.aspect(movement) == :red_yellow) {
-      demand.queue_until = now + timing.queue_gap
+    // green. The timer is first set from the green's start, and no earlier vehicle shortens it.
+    if reading.is_occupied and now < demand.queue_until {
+      demand.queue_until = max(demand.queue_until, now + @signals.plan.timings[movement].queue_gap)
     }
   }
 }

@@ -120,13 +120,16 @@ const example: Str = embed "../examples/bundesstrasse.json"
 
 type QueueGap = Seconds where 1 <= it <= 10
 type Headway = Seconds where 0.1 <= it <= 11
+type BeforeGreen = Seconds where 0.1 <= it <= 2
 type Headways = List<Headway> where it.size <= 6
 
-// North's green begins at 2 s, and then vehicles are on its loop for a tick each.
+// North's green begins at 2 s, and then vehicles are on its loop for a tick each. Those who were on
+// it before then make no difference.
 test "a loop holds the green until the first gap that's as long as its own approach's queue_gap" (
   queue_gap: QueueGap,
   gap_of_east: QueueGap,
   headways: Headways,
+  stragglers: List<BeforeGreen>,
 ) {
   source = example
     .replace(
@@ -137,6 +140,10 @@ test "a loop holds the green until the first gap that's as long as its own appro
   plan = junction_file.parse(source).plan
 
   var spells: List<Spell> = [pulse_at(north, 0), pulse_at(east, 1)], at: Seconds = 2
+  for early in stragglers {
+    spells.push(Spell { movement: north, reading: occupied, from: early, to: early })
+  }
+
   for headway in headways {
     at += headway
     spells.push(Spell { movement: north, reading: occupied, from: at, to: at })
@@ -152,13 +159,12 @@ test "a loop holds the green until the first gap that's as long as its own appro
   expect greens(spells, 80, plan)[0] == "north 2.0-{last_of_queue + queue_gap + 4} gap"
 }
 
-test "a gap during red and yellow counts, unless the green needs its loop to move anyone" {
-  (needs_loop, end) = each((false, "19.0"), (true, "26.0"))
+test "a gap during red and yellow doesn't count" {
   var plan = t_junction()
-  plan.timings[east] = Timing { ..road, red_yellow: 10, needs_loop }
+  plan.timings[east] = Timing { ..road, red_yellow: 10 }
   straggler = Spell { movement: east, reading: occupied, from: 0, to: 1 }
   queue = Spell { movement: east, reading: occupied, from: 8, to: 20 }
-  expect greens([straggler, queue, pulse_at(north, 1)], 23, plan)[0] == "east 10.0-{end} gap"
+  expect greens([straggler, queue, pulse_at(north, 1)], 23, plan)[0] == "east 10.0-26.0 gap"
 }
 
 type RedYellow = Seconds where 0 <= it <= 30

@@ -299,7 +299,6 @@ fn File.timings(self) -> List<Timing> {
     flashing: @flashing_green,
     yellow: entry.yellow,
     queue_gap: entry.queue_gap,
-    needs_loop: not @moves_a_queue(entry.min_green + @flashing_green),
   })
 
   crossings = @crossings.map(entry => Timing {

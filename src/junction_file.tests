@@ -222,15 +222,6 @@ test "a queue_gap is 1 to 10 s, to a tenth, and any other is refused" {
   expect complaint(`"yellow": 3`, `"yellow": 3, "queue_gap": 10`) == "accepted"
 }
 
-test "an approach needs its loop just if its minimum and flashing could move nobody" {
-  var file = json.decode_strict<File>(example)
-  file.flashing_green = 2
-  file.approaches[1].min_green = 0.6
-  file.approaches[2].min_green = 0.5
-  expect parse(json.encode(file)).plan.timings.map(timing => timing.needs_loop)
-    == [false, false, true, false]
-}
-
 type Layouts = List<[List<Meters>; 3]> where 2 <= it.size <= 3
 
 test "in any file that's accepted, a placement's numbers are those that it gets alone" (

@@ -341,3 +341,70 @@ test "a long extension carries a pulse from the red into the green" with scenari
       == CommandResult { stdout: summary }
   })
 }
+
+test "a loop's gap is counted from the start of the green, however long red and yellow is"
+    with scenarios {
+  junction = """
+    \{
+      "approaches": [\{
+        "name": "a", "per_hour": 300, "speed_kmh": \{"low": 10, "high": 20},
+        "junction_width_m": 10, "yellow": 2, "min_green": 3, "max_green": 4, "queue_gap": 5
+      }],
+      "crossings": [\{"name": "w", "green": 0.5, "per_hour": 600}],
+      "clearances": \{"a": \{"w": 2}, "w": \{"a": 1}},
+      "placements": \{"p": \{"a": [40]}},
+      "extensions": [1],
+      "flashing_green": 0,
+      "red_yellow": 4
+    }
+    """
+  greens = """
+    movement,start,end,reason,trapped
+    w,6.7,7.2,walk_time,0
+    w,8.4,8.9,walk_time,0
+    w,25.4,25.9,walk_time,0
+    w,34.5,35.0,walk_time,0
+    w,37.2,37.7,walk_time,0
+    w,39.5,40.0,walk_time,0
+    w,42.1,42.6,walk_time,0
+    w,43.0,43.5,walk_time,0
+    w,46.3,46.8,walk_time,0
+    w,49.2,49.7,walk_time,0
+    w,51.5,52.0,walk_time,0
+    w,73.7,74.2,walk_time,0
+    w,90.0,90.5,walk_time,0
+    w,109.9,110.4,walk_time,0
+    w,113.3,113.8,walk_time,0
+    w,115.0,115.5,walk_time,0
+    w,116.3,116.8,walk_time,0
+    w,137.4,137.9,walk_time,0
+    w,138.7,139.2,walk_time,0
+    w,145.0,145.5,walk_time,0
+    a,149.9,176.4,gap,0
+    w,178.4,178.9,walk_time,0
+    w,180.3,180.8,walk_time,0
+    w,184.1,184.6,walk_time,0
+    w,191.5,192.0,walk_time,0
+    a,201.5,211.5,max_green,0
+    w,213.5,214.0,walk_time,0
+    a,218.0,232.4,gap,0
+    w,234.4,234.9,walk_time,0
+    a,239.8,243.8,max_green,1
+    w,245.8,246.3,walk_time,0
+    a,250.3,254.3,max_green,1
+    w,256.3,256.8,walk_time,0
+    a,260.8,269.4,gap,0
+    w,271.4,271.9,walk_time,0
+    a,275.9,280.3,max_green,1
+    w,282.3,282.8,walk_time,0
+    a,286.8,290.8,max_green,1
+    w,292.8,293.3,walk_time,0
+    a,297.3,300.3,end_of_run,0
+
+    """
+  with_tool(() => {
+    write_file("j.json", junction)
+    expect run_command("run j.json --placement p --extension 1 --duration 300s --greens")
+      == CommandResult { stdout: greens }
+  })
+}

@@ -12,8 +12,6 @@ pub data Timing {
   flashing: Interval,
   yellow: Interval,
   queue_gap: Interval,  // A queue has gone once the loop at the stop line is empty for this long.
-  // Its shortest green may be over before a waiting driver has moved off.
-  needs_loop: Bool = false,
 }
 
 // `clearances` holds a pair `(ending, starting)` if those movements conflict. Its value is the time
