@@ -2,7 +2,7 @@
 // never sees a vehicle, and it can change the lamps only through the interlock in signals.stet.
 part controller_deadlines
 
-import ./plan { Plan, Timing }
+import ./plan { Plan, Stages, Timing, are_workable }
 import ./seconds { Interval, Seconds }
 import ./signals { Reason, Signals }
 import ./waits
@@ -26,7 +26,7 @@ pub type Controller {
   pub readonly signals: Signals,
   demands: List<Demand>,
   extension: Interval,
-  pub readonly stages: List<Size>,
+  pub readonly stages: Stages,
   stage: Size = 0,
   turn_given_at: ProofOnly<Seconds> = proof_only(0),  // When `give_turns` last gave any.
 }
@@ -230,16 +230,20 @@ table ending_reason(hold: Hold?, rival: Rival, is_stage_held: Bool) -> Reason? {
   _              | :waiting            | _     => none
 }
 
-// Says whether a movement of another stage has been waiting since this moment, or for longer.
+spec fn Controller.is_in(self, movement: Int, stage: Int) -> Bool {
+  @stages.get(movement) is some(own) and any each in own { each == stage }
+}
+
+// Says whether a movement outside this stage has been waiting since this moment, or for longer.
 spec fn Controller.has_rival_since(self, moment: Int) -> Bool {
   any movement, demand in @demands {
-    @stages[movement] != @stage and demand.requested_at is some(at) and at.units <= moment
+    not @is_in(movement, @stage) and demand.requested_at is some(at) and at.units <= moment
   }
 }
 
 spec fn Controller.has_rival(self) -> Bool {
   any movement, demand in @demands {
-    @stages[movement] != @stage and demand.requested_at is not none
+    not @is_in(movement, @stage) and demand.requested_at is not none
   }
 }
 
@@ -335,7 +339,7 @@ fn Controller.oldest_rival_request(self) -> Seconds? {
 
   var oldest: Seconds? = none
   for movement, demand in @demands {
-    if @stages[movement] != @stage and demand.requested_at is some(at) {
+    if demand.requested_at is some(at) and not @stages[movement].has(@stage) {
       oldest = min(at, oldest else at)
     }
   }
@@ -380,7 +384,7 @@ fn Controller.give_turns(edit self) {
     // Only the current stage's movements become due, and none of those is green.
     invariant @keeps_to_stages()
 
-    if @stages[movement] != @stage { continue }
+    if not @stages[movement].has(@stage) { continue }
     edit demand = @demands[movement]
     if demand.requested_at is not none or (not is_unopposed and timing.kind == :approach) {
       demand.is_due = true
@@ -393,31 +397,28 @@ spec fn is_between(from: Size, stage: Size, to: Size) -> Bool {
   if from < to { from < stage < to } else { stage > from or stage < to }
 }
 
-// Returns the first stage after this one, going round, that has a request.
+// Returns the first stage after this one, going round, in which a movement is waiting.
 fn Controller.next_stage(self) -> Size {
-  // It's another stage if one is waiting, and someone in it has asked.
-  claim any movement, stage in @stages {
-    stage == result and @demands[movement].requested_at is not none
+  // It's another stage, and someone in it is waiting.
+  claim any movement in 0..@demands.size {
+    @is_in(movement, result) and @is_requested(movement) and not @is_in(movement, @stage)
   }
 
-  claim if @has_rival() { result != @stage }
   claim result < waits.stage_count(@stages)
 
-  // No stage with a request is passed over.
-  claim every movement, stage in @stages {
-    if @is_requested(movement) { not is_between(@stage, stage, result) }
-  }
-
-  var requested = List<Size>()
-  for movement, demand in @demands {
-    invariant every done in 0..movement {
-      if @is_requested(done) { requested.has(@stages[done]) }
+  // No stage with a waiting movement is passed over.
+  claim every movement, own in @stages {
+    if @is_requested(movement) and not @is_in(movement, @stage) {
+      every stage in own { not is_between(@stage, stage, result) }
     }
-
-    if demand.requested_at is not none { requested.push(@stages[movement]) }
   }
 
-  requested.min_by(stage => (stage <= @stage, stage)) else panic("another stage is waiting")
+  var wanted = List<Size>()
+  for movement, own in @stages {
+    if @is_requested(movement) and not own.has(@stage) { wanted.extend(own) }
+  }
+
+  wanted.min_by(stage => (stage <= @stage, stage)) else panic("another stage is waiting")
 }
 
 fn Controller.start_greens(edit self) {

@@ -1,5 +1,5 @@
 import ./junction_file
-import ./sample_plans { east, footpath, north, road, t_junction, walk, west }
+import ./sample_plans { east, footpath, north, road, t_junction, t_junction_with, walk, west }
 import ./signals { Green }
 
 const pulse = Reading { has_pulse: true }
@@ -213,6 +213,31 @@ test "a failed detector brings its approach back every cycle, for its maximum" {
   ]
 }
 
+test "listed stages take their turns in the order of the list" {
+  plan = t_junction_with([[east], [walk], [west], [north]])
+  spells = [pulse_at(east, 0), pulse_at(north, 1), pulse_at(west, 2), pulse_at(walk, 3)]
+  expect greens(spells, 60, plan) == [
+    "east 2.0-11.0 gap",
+    "walk 16.0-26.0 walk_time",
+    "west 35.0-44.0 gap",
+    "north 51.0-64.0 end_of_run",
+  ]
+}
+
+test "a crossing that's in two stages gets its fixed time in each" {
+  plan = t_junction_with([[walk], [north, walk], [east, west]])
+  spells = [Spell { movement: walk, reading: fault, from: 0, to: 15 }, pulse_at(north, 1)]
+  expect greens(spells, 17, plan)
+    == ["walk 0.0-10.0 walk_time", "north 8.0-21.0 end_of_run", "walk 10.0-20.0 walk_time"]
+}
+
+test "a request from the present stage doesn't give another of its stages a turn" {
+  plan = t_junction_with([[walk], [north, walk], [east, west]])
+  spells = [pulse_at(walk, 0), pulse_at(east, 1), pulse_at(walk, 6)]
+  expect greens(spells, 20, plan)
+    == ["walk 0.0-10.0 walk_time", "east 19.0-28.0 end_of_run", "west 19.0-28.0 end_of_run"]
+}
+
 type Tenths = Int where 1 <= it <= 300
 data Period { readings: [Reading; 4], length: Tenths }
 
@@ -326,8 +351,11 @@ test "with any times, a failed detector's lamp is green again within a turn of e
   change: Seconds = 24.2
   plan = any_plan(times, conflicts)
   var longest_greens = Map<Size, Seconds>()
-  for movement, stage in plan.stages() {
-    longest_greens[stage] = max(longest_greens.get(stage) else 0, plan.timings[movement].max_green)
+  for movement, stages in plan.stages() {
+    for stage in stages {
+      longest_greens[stage] =
+        max(longest_greens.get(stage) else 0, plan.timings[movement].max_green)
+    }
   }
 
   var limit = change
@@ -369,7 +397,7 @@ test "with any times, only its maximum ends an approach's green ahead of the res
 
   stages = plan.stages()
   record = controller.finish()
-  for turn in record.greens.chunks_by(green => stages[green.movement]) {
+  for turn in record.greens.chunks_by(green => stages[green.movement][0]) {
     for green in turn {
       timing = plan.timings[green.movement]
       is_early = steady_until(plan, green) < green.start + timing.max_green

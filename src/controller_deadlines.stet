@@ -5,20 +5,26 @@ part of controller
 // Movements that conflict are in different stages, and only the current stage has greens.
 spec fn Controller.keeps_to_stages(self) -> Bool {
   @stage < waits.stage_count(@stages)
-    and (every pair, _ in @signals.plan.clearances { @stages.get(pair.0) != @stages.get(pair.1) })
+    and are_workable(@stages, @signals.plan.clearances)
     and every movement, demand in @demands {
-      (not demand.is_due or @stages.get(movement) == @stage)
+      (not demand.is_due or @is_in(movement, @stage))
         and (not @signals.has_open(movement)
-          or (@stages.get(movement) == @stage
-            and not demand.is_due
-            and demand.requested_at is none))
+          or (@is_in(movement, @stage) and not demand.is_due and demand.requested_at is none))
     }
 }
 
-// How many turns may begin before this movement's, counting its own.
-spec fn Controller.turns_away(self, movement: Int) -> Int {
-  ahead = (@stages.get(movement) else 0) - @stage
+// How many turns may begin before this stage's, counting its own.
+spec fn Controller.turns_until(self, stage: Int) -> Int {
+  ahead = stage - @stage
   if ahead > 0 { ahead } else { ahead + waits.stage_count(@stages) }
+}
+
+// The same for a movement. One that's in the present stage isn't waiting yet, so its other stages
+// may be passed over.
+spec fn Controller.turns_away(self, movement: Int) -> Int {
+  if @is_in(movement, @stage) { return waits.stage_count(@stages) }
+  own = @stages.get(movement) else return 0
+  own.map(stage => @turns_until(stage)).min() else 0
 }
 
 // The moment by which a movement that's due had been given its turn.
@@ -51,8 +57,10 @@ spec fn Controller.starts_are_on_time(self) -> Bool {
   every movement, demand in @demands {
     if demand.is_due {
       @signals.now.units <= @due_by(demand) + waits.longest_change(@signals.plan)
-        and every other, stage in @stages {
-          if other == movement or stage != @stage { has_ended_by(@signals, other, @due_by(demand)) }
+        and every other in 0..@stages.size {
+          if other == movement or not @is_in(other, @stage) {
+            has_ended_by(@signals, other, @due_by(demand))
+          }
         }
     }
   }
@@ -102,7 +110,7 @@ pub spec fn Controller.has_decided(self) -> Bool {
 }
 
 // From a request until the lamp is green.
-pub spec fn wait_for_green(plan: Plan, stages: [Size], movement: Int) -> Int {
+pub spec fn wait_for_green(plan: Plan, stages: [List<Size>], movement: Int) -> Int {
   waits.longest_wait(plan, stages) + (plan.timings.get(movement)?.red_yellow.units else 0)
 }
 

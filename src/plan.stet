@@ -14,16 +14,36 @@ pub data Timing {
   queue_gap: Interval,  // A queue has gone once the loop at the stop line is empty for this long.
 }
 
+// For each movement, the stages that it's in. They're numbered from 0, in the order of their turns.
+pub type Stages = List<List<Size>>
+
 // `clearances` holds a pair `(ending, starting)` if those movements conflict. Its value is the time
 // from the end of the one's green to the start of the other's, so it includes the yellow.
-pub data Plan { timings: List<Timing>, clearances: Map<(Size, Size), Interval> }
-  where every pair, clearance in clearances {
-    pair.0 < timings.size
-      and pair.1 < timings.size
-      and pair.0 != pair.1
-      and clearances.has((pair.1, pair.0))
-      and clearance >= timings[pair.0].yellow
+pub data Plan {
+  timings: List<Timing>,
+  clearances: Map<(Size, Size), Interval>,
+  listed_stages: Stages? = none,
+}
+  where listed_stages is none
+      or (listed_stages is some(stages)
+        and stages.size == timings.size
+        and are_workable(stages, clearances)),
+    every pair, clearance in clearances {
+      pair.0 < timings.size
+        and pair.1 < timings.size
+        and pair.0 != pair.1
+        and clearances.has((pair.1, pair.0))
+        and clearance >= timings[pair.0].yellow
+    }
+
+// Says whether every movement is in a stage, and no stage has two that conflict.
+pub fn are_workable(stages: [List<Size>], clearances: Map<(Size, Size), Interval>) -> Bool {
+  stages.all(own => not own.is_empty()) and every pair, _ in clearances {
+    pair.0 < stages.size
+      and pair.1 < stages.size
+      and stages[pair.0].all(stage => not stages[pair.1].has(stage))
   }
+}
 
 pub fn Plan.size(self) -> Size { @timings.size }
 
@@ -43,9 +63,16 @@ pub fn Plan.shortest_clearance(self, ending: Size) -> Seconds? {
   @clearances.filter_map((pair, clearance) => if pair.0 == ending { clearance } else { none }).min()
 }
 
-// Groups the movements into stages, which take turns, and returns each movement's stage. A movement
-// joins the first stage in which it conflicts with nothing.
-pub fn Plan.stages(self) -> List<Size> {
+pub fn Plan.stages(self) -> Stages {
+  claim result.size == @timings.size and are_workable(result, @clearances)
+  claim if @listed_stages is some(listed) { result == listed }
+
+  @listed_stages else @form_stages().map(stage => [stage])
+}
+
+// Groups the movements into stages, and returns each movement's stage. A movement joins the first
+// stage in which it conflicts with nothing.
+fn Plan.form_stages(self) -> List<Size> {
   claim result.size == @timings.size
   claim every a in 0..result.size {
     every b in 0..a {

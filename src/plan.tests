@@ -1,6 +1,8 @@
 import ./sample_plans { east, north, road, t_junction, walk }
 
-test "movements that don't conflict share a stage" { expect t_junction().stages() == [0, 0, 1, 1] }
+test "movements that don't conflict share a stage" {
+  expect t_junction().stages() == [[0], [0], [1], [1]]
+}
 
 test "movements that all conflict get a stage each" {
   var clearances = Map<(Size, Size), Interval>()
@@ -10,7 +12,7 @@ test "movements that all conflict get a stage each" {
     }
   }
 
-  expect Plan { timings: [road, road, road], clearances }.stages() == [0, 1, 2]
+  expect Plan { timings: [road, road, road], clearances }.stages() == [[0], [1], [2]]
 }
 
 test "the shortest clearance is the one after the movement's own green" {

@@ -21,7 +21,7 @@ pub fn summary(junction: Junction, outcome: Outcome) -> Text {
   for movement, tally in outcome.tallies {
     movements.push([
       junction.movements[movement].name,
-      "{stages[movement] + 1}",
+      stages[movement].map(stage => "{stage + 1}").join("+"),
       "{outcome.signals.greens.count(green => green.movement == movement)}",
       "{tally.arrived}",
       "{tally.unfinished}",

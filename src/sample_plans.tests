@@ -27,6 +27,18 @@ pub const footpath = Timing {
   queue_gap: 0,
 }
 
+// The T junction with its own stages, each of which is a list of movements.
+pub fn t_junction_with(stages: [List<Size>]) -> Plan { with_stages(t_junction(), stages) }
+
+pub fn with_stages(plan: Plan, stages: [List<Size>]) -> Plan {
+  var listed = List.filled(plan.size(), List<Size>())
+  for stage, movements in stages {
+    for movement in movements { listed[movement].push(stage) }
+  }
+
+  Plan { ..plan, listed_stages: listed }
+}
+
 // A main road that runs east and west, a side road, and a crossing over the main road.
 pub fn t_junction() -> Plan {
   clearances: List<((Size, Size), Interval)> = [

@@ -43,19 +43,21 @@ pub spec fn longest_turn(plan: Plan) -> Int {
   }))
 }
 
-pub spec fn stage_count(stages: [Size]) -> Int {
+pub spec fn stage_count(stages: [List<Size>]) -> Int {
   opaque
 
-  claim result >= 1 and every stage in stages { stage < result }
+  claim result >= 1 and every own in stages {
+    every stage in own { stage < result }
+  }
 
-  longest(stages.map(stage => Int(stage))) + 1
+  longest(stages.map(own => longest(own.map(stage => Int(stage))))) + 1
 }
 
-pub spec fn longest_cycle(plan: Plan, stages: [Size]) -> Int {
+pub spec fn longest_cycle(plan: Plan, stages: [List<Size>]) -> Int {
   stage_count(stages) * longest_turn(plan)
 }
 
 // From a request until its green is granted. It may have just missed its own stage's turn.
-pub spec fn longest_wait(plan: Plan, stages: [Size]) -> Int {
+pub spec fn longest_wait(plan: Plan, stages: [List<Size>]) -> Int {
   longest_cycle(plan, stages) + longest_change(plan)
 }
