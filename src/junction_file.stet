@@ -5,7 +5,7 @@ import ./crossing { Footpath }
 import ./driver { Deadlines, Population, Spread }
 import ./junction { Junction, Movement, Placement }
 import ./lane { Road }
-import ./plan { Plan, Timing }
+import ./plan { Plan, Stages, Timing }
 import ./seconds { Interval, Seconds, to_float }
 
 // Vehicles appear at least this far before the first thing that concerns them.
@@ -62,6 +62,7 @@ data File {
   approaches: List<ApproachEntry>,
   crossings: List<CrossingEntry> = [],
   clearances: Map<Text, Map<Text, Interval>>,
+  stages: List<List<Text>>? = none,
   placements: Map<Text, Map<Text, List<Meters>>>,
   extensions: List<Interval>,
   drivers: DriversEntry = DriversEntry {},
@@ -95,6 +96,19 @@ spec fn File.has_conflicts_among(self, names: [Text]) -> Bool {
   every ending, row in @clearances {
     names.has(ending) and every starting, _ in row { names.has(starting) }
   }
+}
+
+// Each movement is in just the stages that name it, and each of those is there once.
+spec fn has_stages(listed: [List<Text>], stages: [List<Size>], names: [Text]) -> Bool {
+  stages.size == names.size and every movement, own in stages {
+    (every at, stage in own { stage < listed.size and (at == 0 or own[at - 1] < stage) })
+      and every stage, members in listed { own.has(stage) == members.has(names[movement]) }
+  }
+}
+
+spec fn File.has_stages_of(self, plan: Plan, names: [Text]) -> Bool {
+  listed = @stages else return plan.listed_stages is none
+  plan.listed_stages is some(stages) and has_stages(listed, stages, names)
 }
 
 spec fn File.has_times_of(self, plan: Plan) -> Bool {
@@ -191,6 +205,7 @@ pub fn parse(source: [u8]) -> Junction {
       and written.has_times_of(result.plan)
       and written.has_clearances_of(result.plan, named)
       and written.has_conflicts_among(named)
+      and written.has_stages_of(result.plan, named)
   }
 
   // Each approach's drivers, and the deadlines that they're judged by, are the file's own too.
@@ -258,8 +273,14 @@ fn describe(error: json.Error, source: [u8]) -> Text {
   "{place else error.path}: {error.reason}"
 }
 
-// The decoder knows an approach only by its position, and these fields' refusals have to name it.
+// The decoder knows only positions, which it counts from 0. These fields' refusals have to give an
+// approach's name, or a stage's number from 1.
 fn named_field(path: Str, source: [u8]) -> Text? {
+  if path.strip_prefix("stages[") is some(rest) {
+    at = try rest.cut(']').0.to_int()
+    return "stages: stage {at + 1}"
+  }
+
   document = json.parse(source)
   for at, entry in document.at("approaches").items().list() {
     for field in ["length_m", "queue_gap"] {
@@ -316,7 +337,7 @@ fn File.timings(self) -> List<Timing> {
 
 fn File.plan(self, names: [Text]) -> Plan {
   proved require are_distinct(names)
-  claim if succeeds { @has_times_of(result) }
+  claim if succeeds { @has_times_of(result) and @has_stages_of(result, names) }
   claim if succeeds {
     @has_clearances_of(result, names) and @has_conflicts_among(names)
   }
@@ -369,7 +390,42 @@ fn File.plan(self, names: [Text]) -> Plan {
     }
   }
 
-  Plan { timings, clearances }
+  listed = @stages else return Plan { timings, clearances }
+  Plan { timings, clearances, listed_stages: read_stages(listed, names, clearances) }
+}
+
+fn read_stages(
+  listed: [List<Text>],
+  names: [Text],
+  clearances: Map<(Size, Size), Interval>,
+) -> Stages {
+  proved require are_distinct(names)
+  claim if succeeds { has_stages(listed, result, names) }
+
+  if listed.is_empty() { fail invalid("stages: there has to be at least one") }
+  var stages: Stages = List.filled(names.size, List<Size>())
+  for stage, members in listed {
+    place = "stages: stage {stage + 1}"
+    if members.is_empty() {
+      fail invalid("{place}: there has to be at least one movement")
+    }
+
+    var earlier = List<Size>()
+    for name in members {
+      movement = names.find(name) else fail invalid("{place}: no movement is named {name}")
+      if earlier.has(movement) { fail invalid("{place}: {name} is there twice") }
+      if earlier.first_where(other => clearances.has((other, movement))) is some(other) {
+        fail invalid("{place}: {names[other]} conflicts with {name}")
+      }
+
+      earlier.push(movement)
+      stages[movement].push(stage)
+    }
+  }
+
+  left_out = names.filter(name => not listed.any(members => members.has(name)))
+  if not left_out.is_empty() { fail invalid("stages: no stage has {left_out.join(" or ")}") }
+  stages
 }
 
 fn File.read_placements(self, names: [Text]) -> List<Placement> {

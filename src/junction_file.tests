@@ -279,6 +279,52 @@ test "a clearance is kept as it's written, however long" {
   expect junction.plan.clearances.get((0, 3)) == clearance
 }
 
+fn with_stages(stages: Str) -> Text { "\"stages\": {stages}, \"placements\"" }
+
+test "stages are read in the file's order, and one may repeat another" {
+  stages = `[["walk", "north"], ["east"], ["west", "east"], ["walk"], ["east"]]`
+  expect parse(example.replace(`"placements"`, with_stages(stages))).plan.stages()
+    == [[1, 2, 4], [2], [0], [0, 3]]
+}
+
+test "bad stages are refused, and the message names the stage and the movements" {
+  (stages, message) = each(
+    (`[]`, "there has to be at least one"),
+    (`[["east", "west"], [], ["north", "walk"]]`, "stage 2: there has to be at least one movement"),
+    (`[["east", "west"], ["north", "walk", "south"]]`, "stage 2: no movement is named south"),
+    (`[["east", "west", "east"], ["north", "walk"]]`, "stage 1: east is there twice"),
+    (
+      `[["east", "west"], ["north", "walk"], ["walk", "west"]]`,
+      "stage 3: walk conflicts with west",
+    ),
+    (`[["east", "west", "north"], ["walk"]]`, "stage 1: east conflicts with north"),
+    (`[["east", "west"], ["north"]]`, "no stage has walk"),
+    (`[["east"], ["north"]]`, "no stage has west or walk"),
+    (`[["east", "west"], "north"]`, "stage 2: must be a list"),
+    (`[["east", 2]]`, "stage 1: must be a string"),
+  )
+  expect complaint(`"placements"`, with_stages(stages)) == "stages: {message}"
+}
+
+type Pick = Int where 0 <= it <= 4
+type Picks = List<Pick> where it.size <= 3
+
+// The claims on `parse` would also hold if it refused all stages.
+test "stages are accepted just if they keep the rules" (picks: List<Picks>, has_usual: Bool) {
+  names: List<Text> = ["east", "west", "north", "walk", "south"]
+  var stages = picks.map(stage => stage.map(pick => names[pick]))
+  if has_usual { stages += [["east", "west"], ["north", "walk"]] }
+
+  // Both of the main road's approaches conflict with both of the others.
+  is_valid = names[..4].all(name => stages.any(stage => stage.has(name))) and stages.all(stage => {
+    Set.of(stage).size == stage.size > 0
+      and (stage.all(name => names[..2].has(name)) or stage.all(name => names[2..4].has(name)))
+  })
+
+  message = verdict(File { ..json.decode_strict<File>(example), stages })
+  expect if is_valid { message == "accepted" } else { message.starts_with("stages: ") }
+}
+
 type Movements = List<(ApproachEntry, CrossingEntry)> where 1 <= it.size <= 4
 
 fn slowest_stop(entry: ApproachEntry, drivers: DriversEntry) -> F64 {

@@ -30,3 +30,9 @@ test "each green is listed once, with its own reason and the drivers that its ye
 
     """
 }
+
+test "a summary gives all of a movement's stages" {
+  stages = `"stages": [["east", "west"], ["east"], ["north", "walk"], ["east"]], "placements"`
+  rows = summary(junction_file.parse(example.replace(`"placements"`, stages)), busy_minute())
+  expect rows.lines()[1..5].map(row => row.words().list()[1]) == ["1+2+4", "1", "3", "3"]
+}
