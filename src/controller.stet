@@ -149,9 +149,12 @@ pub fn Controller.decide(edit self, readings: [Reading]) {
   claim @has_decided()
 
   @extend_greens(readings)
-  @end_greens(readings)
+
+  // Greens end and the turn passes by the same answer, so none ends for a stage that doesn't come.
+  next = @next_stage(readings)
+  @end_greens(readings, next)
   @take_requests(readings)
-  @give_turns()
+  @give_turns(next)
   @start_greens()
 }
 
@@ -259,6 +262,18 @@ spec fn Controller.wants_more_green(self, movement: Size, reading: Reading) -> B
       or (timing.kind == :approach and is_extended))
 }
 
+// An approach's green stays while the next stage has it too.
+spec fn Controller.is_staying(self, readings: [Reading], movement: Int) -> Bool {
+  @signals.plan.timings.get(movement)?.kind == :approach
+    and @stages.get(movement) is some(own)
+    and any stage in own { @is_next(readings, stage) }
+}
+
+spec fn Controller.is_holding(self, readings: [Reading], movement: Size) -> Bool {
+  reading = readings.get(movement) else return false
+  @wants_more_green(movement, reading) and not @is_staying(readings, movement)
+}
+
 // README.md's table of reasons: why this green has to end now, or none if it has to go on.
 spec fn Controller.due_reason(self, readings: [Reading], movement: Size) -> Reason? {
   green = try @signals.last_of(movement)
@@ -267,6 +282,7 @@ spec fn Controller.due_reason(self, readings: [Reading], movement: Size) -> Reas
   now = @signals.now.units
   if now < green.start.units + timing.min_green.units { return none }
   if timing.kind == :crossing { return :walk_time }
+  if @is_staying(readings, movement) { return none }
 
   counted_from = now - timing.max_green.units
   if green.start.units <= counted_from and @has_rival_since(counted_from) {
@@ -274,13 +290,19 @@ spec fn Controller.due_reason(self, readings: [Reading], movement: Size) -> Reas
     return if @wants_more_green(movement, reading) { :max_green } else { :gap }
   }
 
-  is_held = any other, its_reading in readings { @wants_more_green(other, its_reading) }
+  is_held = any other in 0..readings.size { @is_holding(readings, other) }
   has_all_started = every demand in @demands { not demand.is_due }
   if @has_rival() and has_all_started and not is_held { :gap } else { none }
 }
 
-fn Controller.end_greens(edit self, readings: [Reading]) {
+fn Controller.stays(self, movement: Size, next: Size?) -> Bool {
+  stage = next else return false
+  @signals.plan.timings[movement].kind == :approach and @stages[movement].has(stage)
+}
+
+fn Controller.end_greens(edit self, readings: [Reading], next: Size?) {
   require readings.size == @demands.size
+  proved require @is_next_or_none(readings, next)
 
   // A green ends just when it's due to, and records the reason why.
   claim every movement in 0..readings.size {
@@ -296,8 +318,11 @@ fn Controller.end_greens(edit self, readings: [Reading]) {
   }
 
   rival_since = @oldest_rival_request()
-  is_any_held = any movement, reading in readings { @hold(movement, reading) is not none }
-  prove is_any_held == any movement, reading in readings { @wants_more_green(movement, reading) }
+  is_any_held = any movement, reading in readings {
+    @hold(movement, reading) is not none and not @stays(movement, next)
+  }
+
+  prove is_any_held == any movement in 0..readings.size { @is_holding(readings, movement) }
 
   // A green that's still waiting for its clearance time holds the stage too.
   is_stage_held = is_any_held or @demands.any(demand => demand.is_due)
@@ -307,7 +332,7 @@ fn Controller.end_greens(edit self, readings: [Reading]) {
     }
 
     green = @signals.latest_green(movement) else continue
-    if green.ending is not none { continue }
+    if green.ending is not none or @stays(movement, next) { continue }
 
     timing = @signals.plan.timings[movement]
     hold = @hold(movement, reading)
@@ -347,6 +372,13 @@ fn Controller.oldest_rival_request(self) -> Seconds? {
   oldest
 }
 
+fn Controller.is_asking(self, movement: Size, reading: Reading) -> Bool {
+  // A vehicle that's on the loop before red is only driving over it.
+  reading.has_fault
+    or reading.has_pulse
+    or (reading.is_occupied and @signals.aspect(movement) == :red)
+}
+
 fn Controller.take_requests(edit self, readings: [Reading]) {
   claim identical(@signals, old @signals) and @keeps_requests_of(old self)
   claim @has_extensions_of(old self)
@@ -356,24 +388,22 @@ fn Controller.take_requests(edit self, readings: [Reading]) {
 
   for movement, reading in readings {
     if @signals.is_open(movement) or @is_requested(movement) { continue }
-
-    // A vehicle that's on the loop before red is only driving over it.
-    is_waiting = reading.is_occupied and @signals.aspect(movement) == :red
-    if reading.has_fault or reading.has_pulse or is_waiting {
-      @demands[movement].requested_at = @signals.now
-    }
+    if @is_asking(movement, reading) { @demands[movement].requested_at = @signals.now }
   }
 }
 
-fn Controller.give_turns(edit self) {
-  proved require @greens_can_go_on()
+fn Controller.give_turns(edit self, next: Size?) {
+  proved require @greens_can_go_on() and @is_next_or_none([], next)
   claim @turn_can_go_on() and @has_requests_of(old self) and identical(@signals, old @signals)
   claim @has_extensions_of(old self)
 
-  is_unopposed = @oldest_rival_request() is none
-  if not is_unopposed {
-    if any movement, demand in @demands { demand.is_due or @signals.is_open(movement) } { return }
-    @stage = @next_stage()
+  if next is some(stage) {
+    is_still_going = any movement, demand in @demands {
+      demand.is_due or (@signals.is_open(movement) and not @stays(movement, next))
+    }
+
+    if is_still_going { return }
+    @stage = stage
   }
 
   @turn_given_at = proof_only(@signals.now)
@@ -384,9 +414,9 @@ fn Controller.give_turns(edit self) {
     // Only the current stage's movements become due, and none of those is green.
     invariant @keeps_to_stages()
 
-    if not @stages[movement].has(@stage) { continue }
+    if not @stages[movement].has(@stage) or @signals.is_open(movement) { continue }
     edit demand = @demands[movement]
-    if demand.requested_at is not none or (not is_unopposed and timing.kind == :approach) {
+    if demand.requested_at is not none or (next is not none and timing.kind == :approach) {
       demand.is_due = true
     }
   }
@@ -397,28 +427,45 @@ spec fn is_between(from: Size, stage: Size, to: Size) -> Bool {
   if from < to { from < stage < to } else { stage > from or stage < to }
 }
 
+// A request that's made in these very readings counts too.
+spec fn Controller.is_waiting(self, readings: [Reading], movement: Int) -> Bool {
+  is_asking =
+    readings.get(movement) is some(reading) and asks_for_green(reading, @signals, movement)
+  (@requested_at(movement) is not none or is_asking) and not @is_in(movement, @stage)
+}
+
+// Someone is waiting in this stage, and no stage in which someone is waiting comes before it.
+spec fn Controller.is_next(self, readings: [Reading], stage: Size) -> Bool {
+  (any movement in 0..@stages.size { @is_waiting(readings, movement) and @is_in(movement, stage) })
+    and every movement, own in @stages {
+      if @is_waiting(readings, movement) {
+        every other in own { not is_between(@stage, other, stage) }
+      }
+    }
+}
+
+spec fn Controller.is_next_or_none(self, readings: [Reading], next: Size?) -> Bool {
+  stage = next else return every movement in 0..@stages.size { not @is_waiting(readings, movement) }
+  @is_next(readings, stage)
+}
+
 // Returns the first stage after this one, going round, in which a movement is waiting.
-fn Controller.next_stage(self) -> Size {
-  // It's another stage, and someone in it is waiting.
-  claim any movement in 0..@demands.size {
-    @is_in(movement, result) and @is_requested(movement) and not @is_in(movement, @stage)
-  }
+fn Controller.next_stage(self, readings: [Reading]) -> Size? {
+  require readings.size == @demands.size
+  claim @is_next_or_none(readings, result)
 
-  claim result < waits.stage_count(@stages)
+  var next: Size? = none
+  for movement, own in @stages {
+    if not @is_requested(movement) and not @is_asking(movement, readings[movement]) { continue }
+    if own.has(@stage) { continue }
 
-  // No stage with a waiting movement is passed over.
-  claim every movement, own in @stages {
-    if @is_requested(movement) and not @is_in(movement, @stage) {
-      every stage in own { not is_between(@stage, stage, result) }
+    for stage in own {
+      if next is some(first) and (first <= @stage, first) <= (stage <= @stage, stage) { continue }
+      next = stage
     }
   }
 
-  var wanted = List<Size>()
-  for movement, own in @stages {
-    if @is_requested(movement) and not own.has(@stage) { wanted.extend(own) }
-  }
-
-  wanted.min_by(stage => (stage <= @stage, stage)) else panic("another stage is waiting")
+  next
 }
 
 fn Controller.start_greens(edit self) {

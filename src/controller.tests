@@ -1,5 +1,7 @@
 import ./junction_file
-import ./sample_plans { east, footpath, north, road, t_junction, t_junction_with, walk, west }
+import ./sample_plans {
+  east, footpath, north, road, t_junction, t_junction_with, walk, west, with_stages,
+}
 import ./signals { Green }
 
 const pulse = Reading { has_pulse: true }
@@ -236,6 +238,45 @@ test "a request from the present stage doesn't give another of its stages a turn
   spells = [pulse_at(walk, 0), pulse_at(east, 1), pulse_at(walk, 6)]
   expect greens(spells, 20, plan)
     == ["walk 0.0-10.0 walk_time", "east 19.0-28.0 end_of_run", "west 19.0-28.0 end_of_run"]
+}
+
+// East goes with west, and then with the crossing, which here is only over west's road.
+fn with_shared_east() -> Plan {
+  var plan = t_junction()
+  plan.clearances.retain((pair, _) => pair != (east, walk) and pair != (walk, east))
+  with_stages(plan, [[east, west], [east, walk], [north]])
+}
+
+fn lasting(movement: Size, reading: Reading) -> Spell {
+  Spell { movement, reading, from: 0, to: 200 }
+}
+
+test "a green that the next stage has too goes on as one, past its maximum, and holds nothing up" {
+  busy = lasting(east, each(pulse, occupied, fault))
+  expect greens([busy, pulse_at(west, 0), pulse_at(walk, 1)], 60, with_shared_east())
+    == ["east 2.0-64.0 end_of_run", "west 2.0-11.0 gap", "walk 19.0-29.0 walk_time"]
+}
+
+test "a green that stays doesn't hold the stage by its minimum, which isn't restarted" {
+  var plan = with_shared_east()
+  plan.timings[east] = Timing { ..road, min_green: 30, max_green: 30 }
+  expect greens([pulse_at(east, 0), pulse_at(walk, 1), pulse_at(north, 2)], 45, plan)
+    == ["east 2.0-36.0 gap", "walk 1.0-11.0 walk_time", "north 42.0-51.0 end_of_run"]
+}
+
+test "a change of stage doesn't restart the loop of a green that stays" {
+  latecomer = Spell { movement: east, reading: occupied, from: 10, to: 60 }
+  spells = [pulse_at(east, 0), latecomer, pulse_at(walk, 10), pulse_at(north, 11)]
+  expect greens(spells, 20, with_shared_east()) == ["east 2.0-20.0 gap", "walk 10.0-20.0 walk_time"]
+}
+
+// East and west would both end at 7 s, for north.
+test "a request at the very moment that a green would end can still make it stay" {
+  (asked_at, green): (Seconds, Str) = each((7, "east 2.0-29.0 gap"), (7.1, "east 2.0-11.0 gap"))
+  spells = [pulse_at(east, 0), pulse_at(west, 0), pulse_at(north, 1), pulse_at(walk, asked_at)]
+  var plan = with_shared_east()
+  plan.timings[east] = Timing { ..road, max_green: 40 }
+  expect greens(spells, 30, plan)[0] == green
 }
 
 type Tenths = Int where 1 <= it <= 300
