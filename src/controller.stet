@@ -221,16 +221,18 @@ fn Controller.hold(self, movement: Size, reading: Reading) -> Hold? {
 // How long a green has kept another stage waiting.
 type Rival = nobody | waiting | waited_for_maximum
 
-// The rule for an approach's green. A stage's greens wait for a gap on all of them at once, since
-// the next stage couldn't start any sooner.
-table ending_reason(hold: Hold?, rival: Rival, is_stage_held: Bool) -> Reason? {
-  some(:minimum) | _                   | _     => none
-  _              | :nobody             | _     => none
-  some(:fault)   | :waited_for_maximum | _     => :detector_fault
-  some(:traffic) | :waited_for_maximum | _     => :max_green
-  none           | :waited_for_maximum | _     => :gap
-  none           | :waiting            | false => :gap
-  _              | :waiting            | _     => none
+// The rule for an approach's green that doesn't stay. A stage's greens wait for a gap on all of
+// them at once, since the next stage couldn't start any sooner. A shared one waits even past its
+// maximum, since a stage that has it could still become the next.
+table ending_reason(hold: Hold?, rival: Rival, is_shared: Bool, is_stage_held: Bool) -> Reason? {
+  some(:minimum) | _                   | _    | _     => none
+  _              | :nobody             | _    | _     => none
+  _              | _                   | true | true  => none
+  some(:fault)   | :waited_for_maximum | _    | _     => :detector_fault
+  some(:traffic) | :waited_for_maximum | _    | _     => :max_green
+  none           | :waited_for_maximum | _    | _     => :gap
+  none           | :waiting            | _    | false => :gap
+  _              | :waiting            | _    | _     => none
 }
 
 spec fn Controller.is_in(self, movement: Int, stage: Int) -> Bool {
@@ -269,9 +271,25 @@ spec fn Controller.is_staying(self, readings: [Reading], movement: Int) -> Bool 
     and any stage in own { @is_next(readings, stage) }
 }
 
+spec fn Controller.is_in_several_stages(self, movement: Int) -> Bool {
+  @stages.get(movement) is some(own) and own.size > 1
+}
+
+spec fn Controller.has_had_maximum(self, movement: Int) -> Bool {
+  green = @signals.last_of(movement) else return false
+  timing = @signals.plan.timings.get(movement) else return false
+  counted_from = @signals.now.units - timing.max_green.units
+  timing.kind == :approach
+    and green.start.units + timing.min_green.units <= @signals.now.units
+    and green.start.units <= counted_from
+    and @has_rival_since(counted_from)
+}
+
 spec fn Controller.is_holding(self, readings: [Reading], movement: Size) -> Bool {
   reading = readings.get(movement) else return false
-  @wants_more_green(movement, reading) and not @is_staying(readings, movement)
+  @wants_more_green(movement, reading)
+    and not @is_staying(readings, movement)
+    and not (@is_in_several_stages(movement) and @has_had_maximum(movement))
 }
 
 // README.md's table of reasons: why this green has to end now, or none if it has to go on.
@@ -279,25 +297,42 @@ spec fn Controller.due_reason(self, readings: [Reading], movement: Size) -> Reas
   green = try @signals.last_of(movement)
   timing = try @signals.plan.timings.get(movement)
   reading = try readings.get(movement)
-  now = @signals.now.units
-  if now < green.start.units + timing.min_green.units { return none }
+  if @signals.now.units < green.start.units + timing.min_green.units { return none }
   if timing.kind == :crossing { return :walk_time }
   if @is_staying(readings, movement) { return none }
 
-  counted_from = now - timing.max_green.units
-  if green.start.units <= counted_from and @has_rival_since(counted_from) {
-    if reading.has_fault { return :detector_fault }
-    return if @wants_more_green(movement, reading) { :max_green } else { :gap }
-  }
-
   is_held = any other in 0..readings.size { @is_holding(readings, other) }
   has_all_started = every demand in @demands { not demand.is_due }
-  if @has_rival() and has_all_started and not is_held { :gap } else { none }
+  is_stage_over = @has_rival() and has_all_started and not is_held
+  ends_alone = @has_had_maximum(movement) and not @is_in_several_stages(movement)
+  if not is_stage_over and not ends_alone { return none }
+  if reading.has_fault { return :detector_fault }
+  if @wants_more_green(movement, reading) { :max_green } else { :gap }
+}
+
+fn Controller.is_shared(self, movement: Size) -> Bool {
+  @signals.plan.timings[movement].kind == :approach and @stages[movement].size > 1
 }
 
 fn Controller.stays(self, movement: Size, next: Size?) -> Bool {
   stage = next else return false
   @signals.plan.timings[movement].kind == :approach and @stages[movement].has(stage)
+}
+
+fn Controller.holds_stage(
+  self,
+  movement: Size,
+  reading: Reading,
+  next: Size?,
+  rival_since: Seconds?,
+) -> Bool {
+  hold = @hold(movement, reading) else return false
+  if @stays(movement, next) { return false }
+  if hold == :minimum or not @is_shared(movement) { return true }
+
+  green = @signals.latest_green(movement) else panic("only a green has a hold")
+  timing = @signals.plan.timings[movement]
+  rival(timing, green.start, rival_since, @signals.now) != :waited_for_maximum
 }
 
 fn Controller.end_greens(edit self, readings: [Reading], next: Size?) {
@@ -319,7 +354,7 @@ fn Controller.end_greens(edit self, readings: [Reading], next: Size?) {
 
   rival_since = @oldest_rival_request()
   is_any_held = any movement, reading in readings {
-    @hold(movement, reading) is not none and not @stays(movement, next)
+    @holds_stage(movement, reading, next, rival_since)
   }
 
   prove is_any_held == any movement in 0..readings.size { @is_holding(readings, movement) }
@@ -339,7 +374,8 @@ fn Controller.end_greens(edit self, readings: [Reading], next: Size?) {
     reason: Reason? = match timing.kind {
       :crossing => if hold is none { :walk_time } else { none }
       :approach => {
-        ending_reason(hold, rival(timing, green.start, rival_since, @signals.now), is_stage_held)
+        waited = rival(timing, green.start, rival_since, @signals.now)
+        ending_reason(hold, waited, @is_shared(movement), is_stage_held)
       }
     }
 

@@ -279,6 +279,32 @@ test "a request at the very moment that a green would end can still make it stay
   expect greens(spells, 30, plan)[0] == green
 }
 
+test "a shared green that doesn't stay holds the stage up to its maximum" {
+  (reading, reason) = each((pulse, "max_green"), (fault, "detector_fault"))
+  spells = [lasting(east, reading), pulse_at(west, 0), pulse_at(north, 10)]
+  var plan = with_shared_east()
+  plan.timings[west] = Timing { ..road, max_green: 40 }
+  expect greens(spells, 31, plan) == ["east 2.0-34.0 {reason}", "west 2.0-34.0 gap"]
+}
+
+test "a shared green never ends alone at its maximum, but 0.1 s after the last other's" {
+  (spell, reason) = each(
+    (lasting(east, pulse), "max_green"),
+    (lasting(east, fault), "detector_fault"),
+    (Spell { movement: east, reading: pulse, from: 0, to: 35 }, "gap"),
+  )
+  var plan = with_shared_east()
+  plan.timings[west] = Timing { ..road, max_green: 40 }
+  expect greens([spell, lasting(west, pulse), pulse_at(north, 10)], 51, plan)
+    == ["east 2.0-54.1 {reason}", "west 2.0-54.0 max_green"]
+}
+
+// The crossing asks at 1 s, and has its turn from 7 s. North asks at 15 s.
+test "a shared green's maximum is counted from a movement that's still waiting" {
+  spells = [lasting(east, pulse), pulse_at(west, 0), pulse_at(walk, 1), pulse_at(north, 15)]
+  expect greens(spells, 40, with_shared_east())[0] == "east 2.0-39.0 max_green"
+}
+
 type Tenths = Int where 1 <= it <= 300
 data Period { readings: [Reading; 4], length: Tenths }
 
