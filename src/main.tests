@@ -2,6 +2,7 @@
 import server/scenarios { CommandResult, run_command, start_command, write_file }
 
 const example: Str = embed "../examples/bundesstrasse.json"
+const four_stages: Str = embed "../examples/four_stages.json"
 
 // With no vehicles and two known requests, every number can be worked out by hand.
 const deserted = """
@@ -144,9 +145,9 @@ test "a reader that goes away ends the tool with 141" with scenarios {
   })
 }
 
-// Returns the example, with each of these pieces replaced.
-fn example_with(changes: [(Text, Text)]) -> Text {
-  var source = Text(example)
+// Returns an example, with each of these pieces replaced.
+fn example_with(changes: [(Text, Text)], original: Str) -> Text {
+  var source = Text(original)
   for (piece, replacement) in changes {
     expect source.contains(piece)
     source = source.replace(piece, replacement)
@@ -155,9 +156,9 @@ fn example_with(changes: [(Text, Text)]) -> Text {
   source
 }
 
-// Runs a command on j.json, which is the example with these changes.
-fn run_changed(command: Str, changes: [(Text, Text)]) -> CommandResult {
-  write_file("j.json", example_with(changes))
+// Runs a command on j.json, which is an example with these changes.
+fn run_changed(command: Str, changes: [(Text, Text)], original: Str = example) -> CommandResult {
+  write_file("j.json", example_with(changes, original))
   run_command(command)
 }
 
@@ -406,5 +407,185 @@ test "a loop's gap is counted from the start of the green, however long red and 
     write_file("j.json", junction)
     expect run_command("run j.json --placement p --extension 1 --duration 300s --greens")
       == CommandResult { stdout: greens }
+  })
+}
+
+const run_pair = "run j.json --placement pair --extension 2.5"
+
+test "a junction runs under its own stages, and a shared green is counted once" with scenarios {
+  summary = """
+    Movement   Stage  Greens  Arrived  Unfinished  Trapped  Delay (s)
+    W          1+2+4      38      682           6        2        6.6
+    E              1      50      564          12        0       23.2
+    W-left         2      46       87           1        0       29.1
+    S-left         3      37      112           5        1       35.3
+    S-right      2+3      48      183           4        2       22.9
+    side-walk      4      24       32           0        -       37.0
+
+    Ended by        Greens  Trapped
+    gap                203        3
+    max_green           14        2
+    detector_fault       0        0
+    walk_time           24        0
+    end_of_run           2        0
+
+    """
+  with_tool(() => {
+    expect run_changed("{run_pair} --duration 3600s", [], four_stages)
+      == CommandResult { stdout: summary }
+  })
+}
+
+test "a failed detector's green that stays keeps nobody from being served" with scenarios {
+  lane = """
+    "per_hour": 0, "speed_kmh": \{"low": 40, "high": 60},
+    "junction_width_m": 18, "min_green": 8, "max_green": 30, "yellow": 4
+    """
+  junction = """
+    \{
+      "approaches": [\{"name": "main", {lane}}, \{"name": "opposite", {lane}}],
+      "crossings": [
+        \{"name": "beside", "green": 6, "requests_at": [30, 115]},
+        \{"name": "across", "green": 6, "requests_at": [20, 90]}
+      ],
+      "clearances": \{
+        "main": \{"across": 6}, "opposite": \{"beside": 6, "across": 6},
+        "beside": \{"opposite": 9}, "across": \{"main": 9, "opposite": 9}
+      },
+      "stages": [["main", "opposite"], ["main", "beside"], ["across"]],
+      "placements": \{"none": \{}},
+      "extensions": [2]
+    }
+    """
+  greens = """
+    movement,start,end,reason,trapped
+    main,2.0,54.1,detector_fault,0
+    beside,30.1,40.1,walk_time,0
+    across,60.1,70.1,walk_time,0
+    main,79.1,135.1,detector_fault,0
+    opposite,79.1,119.1,gap,0
+    beside,125.1,135.1,walk_time,0
+    across,141.1,151.1,walk_time,0
+    main,160.1,184.0,end_of_run,0
+    opposite,160.1,184.0,end_of_run,0
+
+    """
+  with_tool(() => {
+    write_file("j.json", junction)
+    options = "--placement none --extension 2 --duration 180s --failed main --greens"
+    expect run_command("run j.json {options}") == CommandResult { stdout: greens }
+  })
+}
+
+test "in heavy traffic, a shared green ends just after the other's max-out" with scenarios {
+  changes: List<(Text, Text)> = [
+    (`"per_hour": 650`, `"per_hour": 900`),
+    (`"per_hour": 600`, `"per_hour": 900`),
+    (`"max_green": 45`, `"max_green": 20`),
+    (`["W", "E"], ["W", "W-left", "S-right"]`, `["W", "W-left", "S-right"], ["W", "E"]`),
+  ]
+  greens = """
+    movement,start,end,reason,trapped
+    side-walk,8.7,18.7,walk_time,0
+    W,10.7,63.0,max_green,0
+    E,27.7,62.9,max_green,0
+    S-right,68.9,80.3,gap,0
+    S-left,69.0,80.3,gap,0
+    W,86.3,125.8,max_green,0
+    W-left,86.4,95.7,gap,0
+    S-right,86.4,95.7,gap,0
+    E,101.7,125.7,max_green,0
+    S-right,131.7,146.7,gap,0
+    S-left,131.8,146.7,gap,0
+    side-walk,150.7,160.7,walk_time,0
+    W,152.7,215.2,gap,0
+    W-left,168.7,185.1,gap,0
+    S-right,170.7,185.1,gap,0
+    E,191.1,215.1,max_green,0
+    S-right,221.1,232.3,gap,0
+    S-left,221.2,232.3,gap,0
+    side-walk,236.3,246.3,walk_time,0
+    W,238.3,279.4,max_green,0
+    E,255.3,279.3,max_green,0
+    S-right,285.3,301.9,gap,0
+    S-left,285.4,301.9,gap,0
+
+    """
+  with_tool(() => {
+    expect run_changed("{run_pair} --duration 300s --greens", changes, four_stages)
+      == CommandResult { stdout: greens }
+  })
+}
+
+test "a stage may repeat another, and a crossing that's in two never stays" with scenarios {
+  stages = `"stages": [["north", "walk"], ["east", "west"], ["walk"], ["east", "west"]]`
+  changes: List<(Text, Text)> = [(`"placements"`, "{stages}, \"placements\"")]
+  greens = """
+    movement,start,end,reason,trapped
+    walk,0.0,10.0,walk_time,0
+    walk,10.0,20.0,walk_time,0
+    east,29.0,50.6,gap,0
+    west,29.0,50.6,gap,0
+    walk,57.6,67.6,walk_time,0
+    east,76.6,99.4,gap,0
+    west,76.6,99.4,gap,0
+    north,105.4,117.7,gap,0
+    walk,106.4,116.4,walk_time,0
+    east,125.4,137.4,gap,0
+    west,125.4,137.4,gap,0
+    walk,144.4,154.4,walk_time,0
+    east,163.4,179.9,gap,0
+    west,163.4,179.9,gap,0
+    north,185.9,200.9,gap,0
+    walk,186.9,196.9,walk_time,0
+    east,206.9,225.9,gap,0
+    west,206.9,225.9,gap,0
+    walk,232.9,242.9,walk_time,0
+
+    """
+  with_tool(() => {
+    expect run_changed("{run_pair} --duration 240s --failed walk --greens", changes)
+      == CommandResult { stdout: greens }
+  })
+}
+
+test "a comparison uses the junction's own stages" with scenarios {
+  changes: List<(Text, Text)> = [
+    (",\n    \"three\": \{\"W\": [215, 175, 130], \"E\": [215, 175, 130]}", ""),
+    ("[2, 2.5, 3, 4]", "[2.5]"),
+  ]
+  rows = """
+    placement,extension,failed,vehicles,trapped,delay,crossing_wait,max_outs
+    pair,2.5,,424,2,19.4,34.0,4
+    pair,2.5,W,424,0,23.9,24.4,2
+    pair,2.5,E,424,3,22.1,53.7,1
+    pair,2.5,W-left,424,1,20.9,38.6,8
+    pair,2.5,S-left,424,2,22.7,40.9,4
+    pair,2.5,S-right,424,2,19.3,39.5,2
+    pair,2.5,side-walk,424,0,22.0,44.8,6
+    near,2.5,,424,2,20.0,29.6,2
+    near,2.5,W,424,0,25.2,24.5,2
+    near,2.5,E,424,0,22.5,55.4,3
+    near,2.5,W-left,424,1,21.9,30.4,4
+    near,2.5,S-left,424,1,23.1,43.0,3
+    near,2.5,S-right,424,1,20.4,31.7,2
+    near,2.5,side-walk,424,1,20.0,41.9,5
+
+    """
+  with_tool(() => {
+    expect run_changed("compare j.json --duration 900s --csv", changes, four_stages)
+      == CommandResult { stdout: rows }
+  })
+}
+
+test "stages that have a conflict, or leave a movement out, are refused" with scenarios {
+  compare = "compare j.json --duration 60s"
+  conflict: (Text, Text) = (`["S-left", "S-right"]`, `["S-left", "S-right", "W"]`)
+  omission: (Text, Text) = (`, ["W", "side-walk"]`, "")
+  with_tool(() => {
+    expect run_changed(compare, [conflict], four_stages)
+      == refusal("j.json: stages: stage 3: S-left conflicts with W")
+    expect run_changed(compare, [omission], four_stages)
+      == refusal("j.json: stages: no stage has side-walk")
   })
 }
