@@ -406,17 +406,10 @@ fn any_plan(times: AnyTimes, conflicts: [(u8, u8, Brief, Brief)]) -> Plan {
   Plan { timings, clearances }
 }
 
-// This looks at the lamps, and its limit is tighter than the proved one, since it has each stage's
-// own times.
-test "with any times, a failed detector's lamp is green again within a turn of each stage" (
-  times: AnyTimes,
-  conflicts: List<(u8, u8, Brief, Brief)>,
-  failed_at: u8,
-  periods: Periods,
-) {
+// Returns the time for a turn of each stage, and one more change.
+fn turn_of_each_stage(plan: Plan) -> Seconds {
   // A change takes at most 6 s of flashing, 12 s of clearance and 6 s of red and yellow.
   change: Seconds = 24.2
-  plan = any_plan(times, conflicts)
   var longest_greens = Map<Size, Seconds>()
   for movement, stages in plan.stages() {
     for stage in stages {
@@ -425,9 +418,21 @@ test "with any times, a failed detector's lamp is green again within a turn of e
     }
   }
 
-  var limit = change
-  for _, green in longest_greens { limit += change + green }
+  var total = change
+  for _, green in longest_greens { total += change + green }
+  total
+}
 
+// This looks at the lamps, and its limit is tighter than the proved one, since it has each stage's
+// own times.
+test "with any times, a failed detector's lamp is green again within a turn of each stage" (
+  times: AnyTimes,
+  conflicts: List<(u8, u8, Brief, Brief)>,
+  failed_at: u8,
+  periods: Periods,
+) {
+  plan = any_plan(times, conflicts)
+  limit = turn_of_each_stage(plan)
   failed = Int(failed_at) % times.size
   var controller = Controller.new(plan, 3), last_green: Seconds = 0
   while controller.signals.now < 2 * limit {
@@ -478,4 +483,93 @@ test "with any times, only its maximum ends an approach's green ahead of the res
 fn steady_until(plan: Plan, green: Green) -> Seconds {
   ending = green.ending else panic("a finished run has no open green")
   ending.at - plan.timings[green.movement].flashing
+}
+
+type Wishes = List<List<u8>> where it.size <= 6
+
+// Each wish becomes a stage, less any movement that would conflict. Whoever is left gets their own.
+fn with_any_stages(plan: Plan, wishes: Wishes) -> Plan {
+  var stages = List<List<Size>>()
+  for wish in wishes {
+    var stage = List<Size>()
+    for pick in wish {
+      movement = Int(pick) % plan.size()
+      if not stage.any(other => plan.conflicts(movement, other)) { stage.push_unique(movement) }
+    }
+
+    if not stage.is_empty() { stages.push(stage) }
+  }
+
+  for movement in 0..plan.size() {
+    if not stages.any(stage => stage.has(movement)) { stages.push([movement]) }
+  }
+
+  with_stages(plan, stages)
+}
+
+// Returns readings for each tick of at least 200 s, which go from busy to quiet and back.
+fn ticks_of(periods: Periods, size: Size) -> List<List<Reading>> {
+  var ticks = List<List<Reading>>()
+  while ticks.size < 2000 {
+    for (given, tenths) in periods + [([], 1), (List.filled(size, Reading {}), 100)] {
+      ticks.grow_by(tenths, List.filled_by(size, movement => given.get(movement) else pulse))
+    }
+  }
+
+  ticks
+}
+
+// This looks at the lamps, from an approach's green until a turn that doesn't have it.
+test "under any stages, an approach doesn't flash between two turns that both have it" (
+  times: AnyTimes,
+  conflicts: List<(u8, u8, Brief, Brief)>,
+  wishes: Wishes,
+  periods: Periods,
+) {
+  plan = with_any_stages(any_plan(times, conflicts), wishes)
+  stages = plan.stages()
+  var controller = Controller.new(plan, 3), has_gone = List.filled(times.size, false)
+  for readings in ticks_of(periods, times.size) {
+    controller.decide(readings)
+    for movement, own in stages {
+      if times[movement].is_crossing or own.size == 1 { continue }
+      aspect = controller.signals.aspect(movement)
+      has_gone[movement] = own.has(controller.stage) and (has_gone[movement] or aspect == :green)
+      expect aspect == :green or not has_gone[movement]
+    }
+
+    controller.advance()
+  }
+}
+
+// As above, the limit has each stage's own times, so it's tighter than the proved one.
+test "under any stages, everyone who asks is granted a green within a turn of each" (
+  times: AnyTimes,
+  conflicts: List<(u8, u8, Brief, Brief)>,
+  wishes: Wishes,
+  failed_at: u8,
+  periods: Periods,
+) {
+  plan = with_any_stages(any_plan(times, conflicts), wishes)
+  limit = turn_of_each_stage(plan)
+  var ticks = ticks_of(periods, times.size)
+  for edit readings in ticks { readings[Int(failed_at) % times.size] = fault }
+
+  var controller = Controller.new(plan, 3), asked_at: List<Seconds?> = List.filled(times.size, none)
+  while controller.signals.now < 2 * limit {
+    for readings in ticks {
+      controller.decide(readings)
+      for movement, reading in readings {
+        if controller.signals.aspect(movement) is :red_yellow | :green {
+          asked_at[movement] = none
+        } else if asked_at[movement] is some(at) {
+          expect controller.signals.now - at <= limit
+        } else if reading.has_pulse or reading.has_fault {
+          asked_at[movement] = controller.signals.now
+        }
+      }
+
+      controller.advance()
+    }
+  }
 }

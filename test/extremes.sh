@@ -53,6 +53,22 @@ PYTHON
 "$PROGRAM" run slow.json --placement ends --extension 0 --duration 2h --greens > greens.csv
 python3 "$here/check_greens.py" slow.json greens.csv
 
+# So are the clearances under 200 listed stages, in which every approach is shared.
+python3 - > staged.json <<'PYTHON'
+import json
+
+with open("junction.json") as file:
+    junction = json.load(file)
+names = list(junction["clearances"])
+junction["stages"] = [
+    [name for k, name in enumerate(names[n // 4 % 5::5]) if (n + k) % 3] for n in range(200)
+]
+print(json.dumps(junction))
+PYTHON
+
+"$PROGRAM" run staged.json --placement ends --extension 3600 --duration 2h --greens > greens.csv
+python3 "$here/check_greens.py" staged.json greens.csv
+
 # There's a heading, and for each extension, a working run and 24 with a failure.
 "$PROGRAM" compare junction.json --duration 5m --csv > runs.csv
 test "$(wc -l < runs.csv)" -eq 51
