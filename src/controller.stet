@@ -28,7 +28,8 @@ pub type Controller {
   extension: Interval,
   pub readonly stages: Stages,
   stage: Size = 0,
-  turn_given_at: ProofOnly<Seconds> = proof_only(0),  // When `give_turns` last gave any.
+  // When `give_turns` last gave any, or first kept someone waiting if that's later.
+  turn_given_at: ProofOnly<Seconds> = proof_only(0),
 }
   claim @demands.size == @signals.plan.timings.size and @stages.size == @demands.size
 
@@ -146,14 +147,33 @@ pub fn Controller.decide(edit self, readings: [Reading]) {
     }
   }
 
+  // The turn passes only to the next stage, counting the requests in these readings.
+  claim @stage == old @stage or (old self).is_next(readings, @stage)
+
+  // A shared approach's green ends only as the turn passes to a stage that doesn't have it.
+  claim every movement in 0..readings.size {
+    if @is_shared_approach(movement)
+        and @is_in(movement, @stage)
+        and (old self).signals.has_open(movement) {
+      @signals.last_of(movement) == (old self).signals.last_of(movement)
+    }
+  }
+
   claim @has_decided()
 
   @extend_greens(readings)
 
   // Greens end and the turn passes by the same answer, so none ends for a stage that doesn't come.
   next = @next_stage(readings)
+  spec extended = self
+  proof next_is_the_same(extended, readings, old self, readings, next)
   @end_greens(readings, next)
   @take_requests(readings)
+  prove every movement in 0..@stages.size {
+    @is_waiting([], movement) == extended.is_waiting(readings, movement)
+  }
+
+  proof next_is_the_same(extended, readings, self, [], next)
   @give_turns(next)
   @start_greens()
 }
@@ -271,8 +291,10 @@ spec fn Controller.is_staying(self, readings: [Reading], movement: Int) -> Bool 
     and any stage in own { @is_next(readings, stage) }
 }
 
-spec fn Controller.is_in_several_stages(self, movement: Int) -> Bool {
-  @stages.get(movement) is some(own) and own.size > 1
+spec fn Controller.is_shared_approach(self, movement: Int) -> Bool {
+  @signals.plan.timings.get(movement)?.kind == :approach
+    and @stages.get(movement) is some(own)
+    and own.size > 1
 }
 
 spec fn Controller.has_had_maximum(self, movement: Int) -> Bool {
@@ -289,7 +311,7 @@ spec fn Controller.is_holding(self, readings: [Reading], movement: Size) -> Bool
   reading = readings.get(movement) else return false
   @wants_more_green(movement, reading)
     and not @is_staying(readings, movement)
-    and not (@is_in_several_stages(movement) and @has_had_maximum(movement))
+    and not (@is_shared_approach(movement) and @has_had_maximum(movement))
 }
 
 // README.md's table of reasons: why this green has to end now, or none if it has to go on.
@@ -304,7 +326,7 @@ spec fn Controller.due_reason(self, readings: [Reading], movement: Size) -> Reas
   is_held = any other in 0..readings.size { @is_holding(readings, other) }
   has_all_started = every demand in @demands { not demand.is_due }
   is_stage_over = @has_rival() and has_all_started and not is_held
-  ends_alone = @has_had_maximum(movement) and not @is_in_several_stages(movement)
+  ends_alone = @has_had_maximum(movement) and not @is_shared_approach(movement)
   if not is_stage_over and not ends_alone { return none }
   if reading.has_fault { return :detector_fault }
   if @wants_more_green(movement, reading) { :max_green } else { :gap }
@@ -346,7 +368,15 @@ fn Controller.end_greens(edit self, readings: [Reading], next: Size?) {
     }
   }
 
-  claim @greens_can_go_on() and @has_requests_of(old self)
+  // A shared green ends only if the turn can then pass, to a stage that doesn't have it.
+  claim every movement in 0..readings.size {
+    if @is_shared_approach(movement)
+        and @signals.last_of(movement) != (old self).signals.last_of(movement) {
+      next is some(stage) and @is_ready_for(stage) and not @is_in(movement, stage)
+    }
+  }
+
+  claim @greens_can_go_on(next) and @has_requests_of(old self)
   claim every movement in 0..readings.size {
     (old self).signals.has_open(movement)
       or @signals.last_of(movement) == (old self).signals.last_of(movement)
@@ -361,9 +391,58 @@ fn Controller.end_greens(edit self, readings: [Reading], next: Size?) {
 
   // A green that's still waiting for its clearance time holds the stage too.
   is_stage_held = is_any_held or @demands.any(demand => demand.is_due)
+  spec is_over = @has_rival() and not is_stage_held
+  prove if @has_rival() { next is not none }
+  prove every movement in 0..readings.size {
+    @is_staying(readings, movement)
+      == (next is some(stage)
+        and @signals.plan.timings[movement].kind == :approach
+        and @is_in(movement, stage))
+  }
+
+  prove every movement in 0..readings.size {
+    if @is_shared_approach(movement) and @due_reason(readings, movement) is not none {
+      is_over and not @is_staying(readings, movement)
+    }
+  }
+
+  prove every movement in 0..readings.size {
+    if is_over and @signals.has_open(movement) {
+      @is_staying(readings, movement) or @due_reason(readings, movement) is not none
+    }
+  }
+
+  spec deadline = @turn_given_at.units + waits.longest_turn(@signals.plan)
+  prove every movement in 0..readings.size {
+    if @signals.has_open(movement)
+        and @has_rival_since(@signals.now.units - 1)
+        and @signals.now.units + 1 >= deadline
+        and not @is_shared_approach(movement) {
+      @due_reason(readings, movement) is not none
+    }
+  }
+
+  prove if @signals.now.units >= deadline { is_over } by {
+    prove @has_rival_since(@turn_given_at.units)
+    prove every demand in @demands { not demand.is_due }
+    prove every movement in 0..readings.size {
+      if @signals.has_open(movement) {
+        @is_shared_approach(movement) and @has_had_maximum(movement)
+      }
+    }
+
+    prove every movement in 0..readings.size { not @is_holding(readings, movement) }
+  }
+
   for movement, reading in readings {
     invariant every later in movement..readings.size {
       @signals.last_of(later) == (old self).signals.last_of(later)
+    }
+
+    invariant every done in 0..movement {
+      if (old self).due_reason(readings, done) is none {
+        @signals.last_of(done) == (old self).signals.last_of(done)
+      }
     }
 
     green = @signals.latest_green(movement) else continue
@@ -383,6 +462,14 @@ fn Controller.end_greens(edit self, readings: [Reading], next: Size?) {
     prove reason == (old self).due_reason(readings, movement)
     if reason is some(why) { @signals.end(movement, why) }
   }
+
+  prove every movement in 0..readings.size {
+    @signals.has_open(movement)
+      == ((old self).signals.has_open(movement)
+        and (old self).due_reason(readings, movement) is none)
+  }
+
+  prove if is_over { next is some(stage) and @is_ready_for(stage) }
 }
 
 // The maximum is counted from the rival's request. If it were counted from the start of the green,
@@ -409,6 +496,8 @@ fn Controller.oldest_rival_request(self) -> Seconds? {
 }
 
 fn Controller.is_asking(self, movement: Size, reading: Reading) -> Bool {
+  claim result == asks_for_green(reading, @signals, movement)
+
   // A vehicle that's on the loop before red is only driving over it.
   reading.has_fault
     or reading.has_pulse
@@ -416,10 +505,19 @@ fn Controller.is_asking(self, movement: Size, reading: Reading) -> Bool {
 }
 
 fn Controller.take_requests(edit self, readings: [Reading]) {
+  claim if @has_rival_since(@signals.now.units - 1) {
+    (old self).has_rival_since(@signals.now.units - 1)
+  }
+
   claim identical(@signals, old @signals) and @keeps_requests_of(old self)
   claim @has_extensions_of(old self)
   claim every movement, reading in readings {
     if asks_for_green(reading, @signals, movement) { @is_in_hand(movement) }
+  }
+
+  claim every movement, reading in readings {
+    asks_for_green(reading, @signals, movement)
+      or @requested_at(movement) == (old self).requested_at(movement)
   }
 
   for movement, reading in readings {
@@ -428,17 +526,35 @@ fn Controller.take_requests(edit self, readings: [Reading]) {
   }
 }
 
+spec fn Controller.is_ready_for(self, stage: Size) -> Bool {
+  every movement, demand in @demands {
+    not demand.is_due
+      and (not @signals.has_open(movement)
+        or (@signals.plan.timings.get(movement)?.kind == :approach and @is_in(movement, stage)))
+  }
+}
+
 fn Controller.give_turns(edit self, next: Size?) {
-  proved require @greens_can_go_on() and @is_next_or_none([], next)
+  proved require @greens_can_go_on(next) and @is_next_or_none([], next)
   claim @turn_can_go_on() and @has_requests_of(old self) and identical(@signals, old @signals)
   claim @has_extensions_of(old self)
+
+  // The next stage gets its turn once all who were due have started, and every green left stays.
+  claim @stage
+    == if next is some(stage) and (old self).is_ready_for(stage) { stage } else { old @stage }
 
   if next is some(stage) {
     is_still_going = any movement, demand in @demands {
       demand.is_due or (@signals.is_open(movement) and not @stays(movement, next))
     }
 
-    if is_still_going { return }
+    if is_still_going {
+      spec is_newly_opposed = not @has_rival_since(@signals.now.units - 1)
+      @turn_given_at = proof_only(if is_newly_opposed { @signals.now } else { @turn_given_at })
+      return
+    }
+
+    proof turn_comes_nearer(self, stage)
     @stage = stage
   }
 
@@ -470,14 +586,19 @@ spec fn Controller.is_waiting(self, readings: [Reading], movement: Int) -> Bool 
   (@requested_at(movement) is not none or is_asking) and not @is_in(movement, @stage)
 }
 
+spec fn Controller.is_wanted(self, readings: [Reading], stage: Size) -> Bool {
+  any movement in 0..@stages.size { @is_waiting(readings, movement) and @is_in(movement, stage) }
+}
+
+spec fn Controller.is_no_later(self, next: Size?, others: [Size]) -> Bool {
+  next is some(stage) and every other in others { not is_between(@stage, other, stage) }
+}
+
 // Someone is waiting in this stage, and no stage in which someone is waiting comes before it.
 spec fn Controller.is_next(self, readings: [Reading], stage: Size) -> Bool {
-  (any movement in 0..@stages.size { @is_waiting(readings, movement) and @is_in(movement, stage) })
-    and every movement, own in @stages {
-      if @is_waiting(readings, movement) {
-        every other in own { not is_between(@stage, other, stage) }
-      }
-    }
+  @is_wanted(readings, stage) and every movement, own in @stages {
+    if @is_waiting(readings, movement) { @is_no_later(stage, own) }
+  }
 }
 
 spec fn Controller.is_next_or_none(self, readings: [Reading], next: Size?) -> Bool {
@@ -492,10 +613,24 @@ fn Controller.next_stage(self, readings: [Reading]) -> Size? {
 
   var next: Size? = none
   for movement, own in @stages {
+    invariant if next is some(first) { @is_wanted(readings, first) }
+    invariant every done in 0..movement {
+      if @is_waiting(readings, done) { @is_no_later(next, @stages[done]) }
+    }
+
     if not @is_requested(movement) and not @is_asking(movement, readings[movement]) { continue }
     if own.has(@stage) { continue }
 
-    for stage in own {
+    prove @is_waiting(readings, movement)
+    for at, stage in own {
+      invariant if next is some(first) { @is_wanted(readings, first) }
+      invariant every done in 0..movement {
+        if @is_waiting(readings, done) { @is_no_later(next, @stages[done]) }
+      }
+
+      invariant at == 0 or @is_no_later(next, own[..at])
+
+      prove @is_in(movement, stage)
       if next is some(first) and (first <= @stage, first) <= (stage <= @stage, stage) { continue }
       next = stage
     }

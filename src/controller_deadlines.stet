@@ -13,18 +13,36 @@ spec fn Controller.keeps_to_stages(self) -> Bool {
     }
 }
 
-// How many turns may begin before this stage's, counting its own.
-spec fn Controller.turns_until(self, stage: Int) -> Int {
-  ahead = stage - @stage
-  if ahead > 0 { ahead } else { ahead + waits.stage_count(@stages) }
+// How many turns may begin before a stage's, counting its own.
+spec fn turns_until(from: Int, to: Int, count: Int) -> Int {
+  if to > from { to - from } else { to - from + count }
 }
 
-// The same for a movement. One that's in the present stage isn't waiting yet, so its other stages
-// may be passed over.
-spec fn Controller.turns_away(self, movement: Int) -> Int {
-  if @is_in(movement, @stage) { return waits.stage_count(@stages) }
+// The same for a movement that's in these stages. If it's in the present one then it isn't waiting
+// yet, so its others may be passed over.
+spec fn turns_until_any(from: Size, own: [Size], count: Int) -> Int {
+  opaque
+
+  claim if own.has(from) or own.is_empty() {
+    result == count
+  } else {
+    (any stage in own { result == turns_until(from, stage, count) })
+      and every stage in own { result <= turns_until(from, stage, count) }
+  }
+
+  if own.has(from) { return count }
+  last = own.last() else return count
+  turns = turns_until(from, last, count)
+  if own.size == 1 {
+    turns
+  } else {
+    min(turns, turns_until_any(from, own[..own.size - 1], count))
+  }
+}
+
+spec fn Controller.turns_away(self, movement: Int, from: Size) -> Int {
   own = @stages.get(movement) else return 0
-  own.map(stage => @turns_until(stage)).min() else 0
+  turns_until_any(from, own, waits.stage_count(@stages))
 }
 
 // The moment by which a movement that's due had been given its turn.
@@ -73,9 +91,26 @@ spec fn Controller.requests_are_on_time(self) -> Bool {
     if demand.requested_at is some(at) {
       at <= @signals.now
         and (demand.is_due
-          or @turn_given_at.units + @turns_away(movement) * turn
+          or @turn_given_at.units + @turns_away(movement, @stage) * turn
             <= at.units + waits.longest_cycle(@signals.plan, @stages))
     }
+  }
+}
+
+// Only shared greens are left for a turn's last tick, since they end a tick after another's
+// max-out.
+spec fn Controller.leaves_time_for_shared(self, moment: Int) -> Bool {
+  every movement in 0..@demands.size {
+    if @signals.has_open(movement) and not @is_shared_approach(movement) {
+      moment < @turn_given_at.units + waits.longest_turn(@signals.plan)
+    }
+  }
+}
+
+// A request that was made by this moment is due, unless a movement was waiting by then.
+spec fn Controller.only_rivals_delay(self, moment: Int) -> Bool {
+  @has_rival_since(moment) or every demand in @demands {
+    if demand.requested_at is some(at) { demand.is_due or moment < at.units }
   }
 }
 
@@ -83,25 +118,29 @@ spec fn Controller.requests_are_on_time(self) -> Bool {
 spec fn Controller.turn_is_on_time(self) -> Bool {
   given = @turn_given_at.units
   given <= @signals.now.units <= given + waits.longest_turn(@signals.plan)
-    and (@signals.now.units <= given + 1 or @has_rival_since(given + 1))
+    and (@signals.now.units <= given + 1 or @has_rival_since(given))
+    and @only_rivals_delay(@signals.now.units - 1)
+    and @leaves_time_for_shared(@signals.now.units)
 }
 
 spec fn Controller.turn_can_go_on(self) -> Bool {
   given = @turn_given_at.units
   @signals.now.units < given + waits.longest_turn(@signals.plan)
-    and (@signals.now.units == given or @has_rival_since(given + 1))
+    and (@signals.now.units == given or @has_rival_since(given))
+    and @only_rivals_delay(@signals.now.units)
+    and @leaves_time_for_shared(@signals.now.units + 1)
 }
 
 spec fn Controller.start_can_wait(self, demand: Demand) -> Bool {
   not demand.is_due or @signals.now.units < @due_by(demand) + waits.longest_change(@signals.plan)
 }
 
-spec fn Controller.greens_can_go_on(self) -> Bool {
-  every movement in 0..@demands.size {
-    if @signals.has_open(movement) {
-      @signals.now.units < @turn_given_at.units + waits.longest_turn(@signals.plan)
-    }
-  }
+// When a turn's time is up, any green that's left stays, so the next stage can have its turn.
+spec fn Controller.greens_can_go_on(self, next: Size?) -> Bool {
+  if not @has_rival_since(@signals.now.units - 1) { return true }
+  @leaves_time_for_shared(@signals.now.units + 1)
+    and (@signals.now.units < @turn_given_at.units + waits.longest_turn(@signals.plan)
+      or (next is some(stage) and @is_ready_for(stage)))
 }
 
 // Says whether all that had to be done at this tick has been.
@@ -128,4 +167,31 @@ proof fn deciding_keeps_serving(before: Controller, after: Controller, movement:
   require after.keeps_requests_of(before), after.is_in_hand(movement)
 
   claim after.has_served(movement)
+}
+
+// Which stage is next depends only on who is waiting.
+proof fn next_is_the_same(
+  a: Controller,
+  read_by_a: [Reading],
+  b: Controller,
+  read_by_b: [Reading],
+  next: Size?,
+) {
+  require a.stage == b.stage, a.stages == b.stages, a.is_next_or_none(read_by_a, next)
+  require every movement in 0..a.stages.size {
+    a.is_waiting(read_by_a, movement) == b.is_waiting(read_by_b, movement)
+  }
+
+  claim b.is_next_or_none(read_by_b, next)
+}
+
+// Each change of stage serves a request, or brings it at least a turn nearer.
+proof fn turn_comes_nearer(controller: Controller, next: Size) {
+  require controller.is_next([], next)
+
+  claim every movement, demand in controller.demands {
+    if demand.requested_at is not none and not controller.is_in(movement, next) {
+      controller.turns_away(movement, next) < controller.turns_away(movement, controller.stage)
+    }
+  }
 }

@@ -98,12 +98,15 @@ spec fn File.has_conflicts_among(self, names: [Text]) -> Bool {
   }
 }
 
-// Each movement is in just the stages that name it, and each of those is there once.
+// A movement is in just the stages that name it, and each of those is there once.
+spec fn are_stages_of(name: Text, listed: [List<Text>], own: [Size]) -> Bool {
+  (every at, stage in own { stage < listed.size and (at == 0 or own[at - 1] < stage) })
+    and every stage, members in listed { own.has(stage) == members.has(name) }
+}
+
 spec fn has_stages(listed: [List<Text>], stages: [List<Size>], names: [Text]) -> Bool {
-  stages.size == names.size and every movement, own in stages {
-    (every at, stage in own { stage < listed.size and (at == 0 or own[at - 1] < stage) })
-      and every stage, members in listed { own.has(stage) == members.has(names[movement]) }
-  }
+  stages.size == names.size
+    and every movement, own in stages { are_stages_of(names[movement], listed, own) }
 }
 
 spec fn File.has_stages_of(self, plan: Plan, names: [Text]) -> Bool {
@@ -399,33 +402,50 @@ fn read_stages(
   names: [Text],
   clearances: Map<(Size, Size), Interval>,
 ) -> Stages {
-  proved require are_distinct(names)
   claim if succeeds { has_stages(listed, result, names) }
 
   if listed.is_empty() { fail invalid("stages: there has to be at least one") }
-  var stages: Stages = List.filled(names.size, List<Size>())
-  for stage, members in listed {
-    place = "stages: stage {stage + 1}"
-    if members.is_empty() {
-      fail invalid("{place}: there has to be at least one movement")
-    }
-
-    var earlier = List<Size>()
-    for name in members {
-      movement = names.find(name) else fail invalid("{place}: no movement is named {name}")
-      if earlier.has(movement) { fail invalid("{place}: {name} is there twice") }
-      if earlier.first_where(other => clearances.has((other, movement))) is some(other) {
-        fail invalid("{place}: {names[other]} conflicts with {name}")
-      }
-
-      earlier.push(movement)
-      stages[movement].push(stage)
-    }
-  }
+  for stage, members in listed { check_stage(stage + 1, members, names, clearances) }
 
   left_out = names.filter(name => not listed.any(members => members.has(name)))
   if not left_out.is_empty() { fail invalid("stages: no stage has {left_out.join(" or ")}") }
-  stages
+  names.map(name => stages_of(name, listed))
+}
+
+fn check_stage(
+  number: Int,
+  members: [Text],
+  names: [Text],
+  clearances: Map<(Size, Size), Interval>,
+) {
+  place = "stages: stage {number}"
+  if members.is_empty() {
+    fail invalid("{place}: there has to be at least one movement")
+  }
+
+  var earlier = List<Size>()
+  for name in members {
+    movement = names.find(name) else fail invalid("{place}: no movement is named {name}")
+    if earlier.has(movement) { fail invalid("{place}: {name} is there twice") }
+    if earlier.first_where(other => clearances.has((other, movement))) is some(other) {
+      fail invalid("{place}: {names[other]} conflicts with {name}")
+    }
+
+    earlier.push(movement)
+  }
+}
+
+fn stages_of(name: Text, listed: [List<Text>]) -> List<Size> {
+  claim are_stages_of(name, listed, result)
+
+  var own = List<Size>()
+  for stage, members in listed {
+    invariant are_stages_of(name, listed[..stage], own)
+
+    if members.has(name) { own.push(stage) }
+  }
+
+  own
 }
 
 fn File.read_placements(self, names: [Text]) -> List<Placement> {
