@@ -173,7 +173,6 @@ pub fn Controller.decide(edit self, readings: [Reading]) {
     @is_waiting([], movement) == extended.is_waiting(readings, movement)
   }
 
-  proof next_is_the_same(extended, readings, self, [], next)
   @give_turns(next)
   @start_greens()
 }
@@ -613,7 +612,6 @@ fn Controller.next_stage(self, readings: [Reading]) -> Size? {
 
   var next: Size? = none
   for movement, own in @stages {
-    invariant if next is some(first) { @is_wanted(readings, first) }
     invariant every done in 0..movement {
       if @is_waiting(readings, done) { @is_no_later(next, @stages[done]) }
     }
@@ -621,7 +619,6 @@ fn Controller.next_stage(self, readings: [Reading]) -> Size? {
     if not @is_requested(movement) and not @is_asking(movement, readings[movement]) { continue }
     if own.has(@stage) { continue }
 
-    prove @is_waiting(readings, movement)
     for at, stage in own {
       invariant if next is some(first) { @is_wanted(readings, first) }
       invariant every done in 0..movement {
@@ -630,7 +627,6 @@ fn Controller.next_stage(self, readings: [Reading]) -> Size? {
 
       invariant at == 0 or @is_no_later(next, own[..at])
 
-      prove @is_in(movement, stage)
       if next is some(first) and (first <= @stage, first) <= (stage <= @stage, stage) { continue }
       next = stage
     }

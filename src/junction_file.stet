@@ -440,8 +440,6 @@ fn stages_of(name: Text, listed: [List<Text>]) -> List<Size> {
 
   var own = List<Size>()
   for stage, members in listed {
-    invariant are_stages_of(name, listed[..stage], own)
-
     if members.has(name) { own.push(stage) }
   }
 

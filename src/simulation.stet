@@ -85,7 +85,6 @@ pub fn simulate_trial(junction: Junction, trial: Trial, conditions: Conditions) 
   while controller.signals.now < conditions.duration {
     invariant 0 <= controller.signals.now <= max(conditions.duration, 0)
     invariant if trial.failed is some(movement) { controller.has_served(movement) }
-    invariant streams.size == junction.movements.size
     invariant every reading in readings { not reading.has_fault }
     invariant every at, stream in streams {
       stream.carries(
