@@ -313,6 +313,12 @@ spec fn Controller.is_holding(self, readings: [Reading], movement: Size) -> Bool
     and not (@is_shared_approach(movement) and @has_had_maximum(movement))
 }
 
+spec fn Controller.is_stage_over(self, readings: [Reading]) -> Bool {
+  is_held = any movement in 0..readings.size { @is_holding(readings, movement) }
+  has_all_started = every demand in @demands { not demand.is_due }
+  @has_rival() and has_all_started and not is_held
+}
+
 // README.md's table of reasons: why this green has to end now, or none if it has to go on.
 spec fn Controller.due_reason(self, readings: [Reading], movement: Size) -> Reason? {
   green = try @signals.last_of(movement)
@@ -322,11 +328,8 @@ spec fn Controller.due_reason(self, readings: [Reading], movement: Size) -> Reas
   if timing.kind == :crossing { return :walk_time }
   if @is_staying(readings, movement) { return none }
 
-  is_held = any other in 0..readings.size { @is_holding(readings, other) }
-  has_all_started = every demand in @demands { not demand.is_due }
-  is_stage_over = @has_rival() and has_all_started and not is_held
   ends_alone = @has_had_maximum(movement) and not @is_shared_approach(movement)
-  if not is_stage_over and not ends_alone { return none }
+  if not ends_alone and not @is_stage_over(readings) { return none }
   if reading.has_fault { return :detector_fault }
   if @wants_more_green(movement, reading) { :max_green } else { :gap }
 }
@@ -340,6 +343,7 @@ fn Controller.stays(self, movement: Size, next: Size?) -> Bool {
   @signals.plan.timings[movement].kind == :approach and @stages[movement].has(stage)
 }
 
+// Says whether this green keeps the rest of its stage going. A shared one stops at its maximum.
 fn Controller.holds_stage(
   self,
   movement: Size,
@@ -381,6 +385,7 @@ fn Controller.end_greens(edit self, readings: [Reading], next: Size?) {
       or @signals.last_of(movement) == (old self).signals.last_of(movement)
   }
 
+  proof shared_greens_end_with_the_stage(self, readings, next)
   rival_since = @oldest_rival_request()
   is_any_held = any movement, reading in readings {
     @holds_stage(movement, reading, next, rival_since)
@@ -390,49 +395,8 @@ fn Controller.end_greens(edit self, readings: [Reading], next: Size?) {
 
   // A green that's still waiting for its clearance time holds the stage too.
   is_stage_held = is_any_held or @demands.any(demand => demand.is_due)
-  spec is_over = @has_rival() and not is_stage_held
-  prove if @has_rival() { next is not none }
-  prove every movement in 0..readings.size {
-    @is_staying(readings, movement)
-      == (next is some(stage)
-        and @signals.plan.timings[movement].kind == :approach
-        and @is_in(movement, stage))
-  }
-
-  prove every movement in 0..readings.size {
-    if @is_shared_approach(movement) and @due_reason(readings, movement) is not none {
-      is_over and not @is_staying(readings, movement)
-    }
-  }
-
-  prove every movement in 0..readings.size {
-    if is_over and @signals.has_open(movement) {
-      @is_staying(readings, movement) or @due_reason(readings, movement) is not none
-    }
-  }
-
-  spec deadline = @turn_given_at.units + waits.longest_turn(@signals.plan)
-  prove every movement in 0..readings.size {
-    if @signals.has_open(movement)
-        and @has_rival_since(@signals.now.units - 1)
-        and @signals.now.units + 1 >= deadline
-        and not @is_shared_approach(movement) {
-      @due_reason(readings, movement) is not none
-    }
-  }
-
-  prove if @signals.now.units >= deadline { is_over } by {
-    prove @has_rival_since(@turn_given_at.units)
-    prove every demand in @demands { not demand.is_due }
-    prove every movement in 0..readings.size {
-      if @signals.has_open(movement) {
-        @is_shared_approach(movement) and @has_had_maximum(movement)
-      }
-    }
-
-    prove every movement in 0..readings.size { not @is_holding(readings, movement) }
-  }
-
+  prove @is_stage_over(readings) == (@has_rival() and not is_stage_held)
+  proof stage_is_over_in_time(self, readings)
   for movement, reading in readings {
     invariant every later in movement..readings.size {
       @signals.last_of(later) == (old self).signals.last_of(later)
@@ -441,6 +405,8 @@ fn Controller.end_greens(edit self, readings: [Reading], next: Size?) {
     invariant every done in 0..movement {
       if (old self).due_reason(readings, done) is none {
         @signals.last_of(done) == (old self).signals.last_of(done)
+      } else {
+        not @signals.has_open(done)
       }
     }
 
@@ -462,13 +428,7 @@ fn Controller.end_greens(edit self, readings: [Reading], next: Size?) {
     if reason is some(why) { @signals.end(movement, why) }
   }
 
-  prove every movement in 0..readings.size {
-    @signals.has_open(movement)
-      == ((old self).signals.has_open(movement)
-        and (old self).due_reason(readings, movement) is none)
-  }
-
-  prove if is_over { next is some(stage) and @is_ready_for(stage) }
+  prove if (old self).is_stage_over(readings) { next is some(stage) and @is_ready_for(stage) }
 }
 
 // The maximum is counted from the rival's request. If it were counted from the start of the green,
@@ -548,6 +508,7 @@ fn Controller.give_turns(edit self, next: Size?) {
     }
 
     if is_still_going {
+      // The turn's deadline is counted from the first request that it keeps waiting.
       spec is_newly_opposed = not @has_rival_since(@signals.now.units - 1)
       @turn_given_at = proof_only(if is_newly_opposed { @signals.now } else { @turn_given_at })
       return

@@ -195,3 +195,65 @@ proof fn turn_comes_nearer(controller: Controller, next: Size) {
     }
   }
 }
+
+// When a shared green is due to end, so is every other that the next stage doesn't have.
+proof fn shared_greens_end_with_the_stage(
+  controller: Controller,
+  readings: [Reading],
+  next: Size?,
+) {
+  require readings.size == controller.demands.size, controller.is_next_or_none(readings, next)
+
+  claim if controller.has_rival() { next is not none }
+  claim every movement in 0..readings.size {
+    controller.is_staying(readings, movement)
+      == (next is some(stage)
+        and controller.signals.plan.timings[movement].kind == :approach
+        and controller.is_in(movement, stage))
+  }
+
+  claim every movement in 0..readings.size {
+    if controller.is_shared_approach(movement)
+        and controller.due_reason(readings, movement) is not none {
+      controller.is_stage_over(readings) and not controller.is_staying(readings, movement)
+    }
+  }
+
+  claim every movement in 0..readings.size {
+    if controller.is_stage_over(readings) and controller.signals.has_open(movement) {
+      controller.is_staying(readings, movement)
+        or controller.due_reason(readings, movement) is not none
+    }
+  }
+}
+
+// Greens that aren't shared end a tick before the turn's time is up, and then nothing holds the
+// stage.
+proof fn stage_is_over_in_time(controller: Controller, readings: [Reading]) {
+  require readings.size == controller.demands.size
+
+  spec now = controller.signals.now.units
+  spec deadline = controller.turn_given_at.units + waits.longest_turn(controller.signals.plan)
+  claim every movement in 0..readings.size {
+    if controller.signals.has_open(movement)
+        and controller.has_rival_since(now - 1)
+        and now + 1 >= deadline
+        and not controller.is_shared_approach(movement) {
+      controller.due_reason(readings, movement) is not none
+    }
+  }
+
+  claim if now >= deadline { controller.is_stage_over(readings) }
+
+  if now >= deadline {
+    prove controller.has_rival_since(controller.turn_given_at.units)
+    prove every demand in controller.demands { not demand.is_due }
+    prove every movement in 0..readings.size {
+      if controller.signals.has_open(movement) {
+        controller.is_shared_approach(movement) and controller.has_had_maximum(movement)
+      }
+    }
+
+    prove every movement in 0..readings.size { not controller.is_holding(readings, movement) }
+  }
+}
