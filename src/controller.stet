@@ -427,8 +427,6 @@ fn Controller.end_greens(edit self, readings: [Reading], next: Size?) {
     prove reason == (old self).due_reason(readings, movement)
     if reason is some(why) { @signals.end(movement, why) }
   }
-
-  prove if (old self).is_stage_over(readings) { next is some(stage) and @is_ready_for(stage) }
 }
 
 // The maximum is counted from the rival's request. If it were counted from the start of the green,

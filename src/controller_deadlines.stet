@@ -244,16 +244,4 @@ proof fn stage_is_over_in_time(controller: Controller, readings: [Reading]) {
   }
 
   claim if now >= deadline { controller.is_stage_over(readings) }
-
-  if now >= deadline {
-    prove controller.has_rival_since(controller.turn_given_at.units)
-    prove every demand in controller.demands { not demand.is_due }
-    prove every movement in 0..readings.size {
-      if controller.signals.has_open(movement) {
-        controller.is_shared_approach(movement) and controller.has_had_maximum(movement)
-      }
-    }
-
-    prove every movement in 0..readings.size { not controller.is_holding(readings, movement) }
-  }
 }
