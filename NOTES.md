@@ -28,7 +28,7 @@ None.
 - If the file has no `stages`, a movement joins the first stage in which it conflicts with nothing,
   taking the approaches in the file's order and then the crossings.
 - A refusal of `stages` gives the first fault that's found. Movements that are in no stage are all
-  named together.
+  named together. A `stages` of `null` counts as left out.
 - When a stage's turn comes, all of its approaches go. A crossing goes only if it was asked for by
   then, or is asked for while no other stage is waiting. If a run's first request is in the first
   stage, only those who ask go in that turn.

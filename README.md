@@ -59,6 +59,7 @@ Times are in seconds, to a tenth. A range is written `{"low": 55, "high": 85}`.
 | `approaches` | One for each lane: `name`, vehicles `per_hour`, a range of `speed_kmh`, `junction_width_m` from the stop line to the far side, `min_green`, `max_green` and `yellow`. Optionally, `length_m` and `queue_gap` |
 | `crossings` | Optional. Each has a `name` and a fixed `green`, with random requests `per_hour`, listed ones in `requests_at`, or both |
 | `clearances` | The table of conflicts. `"east": {"north": 6}` keeps 6 s between the end of east's green and the start of north's, yellow included. Give both directions |
+| `stages` | Optional. The stages in the order of their turns, each a list of movements. Without it, each movement joins the first stage in which it conflicts with nothing |
 | `placements` | For each named placement, each approach's detectors, in meters before the stop line |
 | `extensions` | The times to try, by which each pulse extends the green |
 | `drivers` | Optional. Ranges of `reaction` (0.6 to 1.6 s) and comfortable `braking` (2.4 to 3.6 m/s²), and `heed_flashing_percent` (50), who stop at a flashing green that they won't reach before yellow |
@@ -73,17 +74,44 @@ and the traffic bunches up, so compare only rows that had the same roads.
 An approach's `max_green` has to be at least 1 s longer than the drivers' highest reaction, or a
 green might move nobody. The flashing doesn't count.
 
+## Stages
+Movements that don't conflict form stages, which take turns. A file can list its own, as
+[examples/four_stages.json](examples/four_stages.json) does:
+
+    "stages": [["W", "E"], ["W", "W-left", "S-right"], ["S-left", "S-right"], ["W", "side-walk"]]
+
+Every movement has to be in a stage. No stage may be empty, name a movement twice or have two that
+conflict, but one may repeat another. `run` gives all of a movement's stages, so W's are `1+2+4`.
+
+A movement is *waiting* if it has a request and isn't in the present stage. The *next stage* is the
+first, going round, with a waiting movement, so a new request can change which that is until the
+moment of its turn. Its turn comes once everyone whose turn had come has been granted a green, and
+every green that doesn't stay has been told to end. All of its approaches then go, and any crossing
+that was asked for.
+
+An approach that's in several stages, as W and S-right are, is *shared*.
+- While the next stage has it too, its green *stays*. It goes on as one green, even past its
+  maximum, and doesn't hold the present stage. So W can stay green through stages 4, 1 and 2.
+- Otherwise it holds the stage as any approach does, up to its maximum. That's counted from the
+  start of its green or the oldest request of a movement that's now waiting, whichever is later. A
+  change of stage restarts neither its minimum nor its loop.
+- It never ends alone at its maximum. It only stops holding the stage, and ends when nothing else
+  holds it. If the last thing was another green's max-out, that's 0.1 s later. Its reason is
+  `detector_fault` if its detector has failed, `max_green` if traffic is still extending it, and
+  otherwise `gap`.
+
+A crossing may be in several stages too, but never stays. It holds the stage for its fixed time.
+
 ## Why a green ends
-Movements that don't conflict form stages, which take turns. Besides the placement's detectors, each
-approach has a loop at its stop line, which asks for green and holds it until the first gap in the
-queue that lasts `queue_gap`. That's 2 s unless the approach gives another time, from 1 to 10 s.
-Slow drivers need more, or their green ends with the queue still there. An approach stays green
-while no other stage is waiting.
+Besides the placement's detectors, each approach has a loop at its stop line, which asks for green
+and holds it until the first gap in the queue that lasts `queue_gap`. That's 2 s unless the approach
+gives another time, from 1 to 10 s, and a gap before the green never counts. Slow drivers need more,
+or their green ends with the queue still there. An approach's green goes on while nobody is waiting.
 
 | Reason | Meaning |
 |-|-|
-| `gap` | Its detectors had stopped extending it. Until `max_green`, it also waits for the rest of its stage |
-| `max_green` | Traffic was still extending it when another stage had waited for `max_green`: a max-out |
+| `gap` | Its detectors had stopped extending it. It also waits for the rest of its stage, but only until `max_green` unless it's shared |
+| `max_green` | Traffic was still extending it, but a movement had waited for `max_green`: a max-out |
 | `detector_fault` | A failed detector held it for that long |
 | `walk_time` | A crossing's fixed time was over |
 | `end_of_run` | It was still going when the run stopped |
@@ -91,30 +119,35 @@ while no other stage is waiting.
 ## What's proved, and what's tested
 **Proved of any file that's accepted,** starting from its decoded JSON:
 - The signal plan has a conflict just where the file has one, with exactly the file's clearance. Its
-  greens, yellows and queue gaps are the file's too.
-- Each approach has the file's traffic rate, drivers, yellow and width. The time by which its drivers
-  have to be out is the shortest clearance in its row.
+  greens, yellows and queue gaps are the file's too. If the file lists its stages, each movement is
+  in just those that name it.
+- Each approach has the file's traffic rate, drivers, yellow and width. The time by which its
+  drivers have to be out is the shortest clearance in its row.
 - Each road has the length that the file gives, or else the default, whatever the placements are.
   It's at least 50 m longer than its drivers' longest stop and each of its detectors, give or take a
   nanometer of rounding. The formula for that stop is only tested.
 - Each approach's `max_green` is at least 1 s longer than the highest reaction.
 
-**Proved of the signals,** for any plan and any detector readings:
+**Proved of the signals,** for any plan, any stages and any detector readings:
 - Conflicting movements are never green together, nor is one green during the other's yellow.
 - No green starts before the clearance time after each conflicting green is over, and none is
   shorter than its minimum. The lamps show each recorded green in full, and its whole yellow.
 - Every green of a finished run has exactly one recorded reason, which is never replaced.
-- The controller ends a green just when the table above says, and records that reason. The maximum
-  is counted from the oldest request of another stage. How long the loop at the stop line holds a
-  green, and which of a stage's movements go in its turn, are only tested.
+- The controller ends a green just when the table and the rules for shared approaches say, and
+  records that reason. The maximum is counted from the oldest request of a waiting movement. How
+  long the loop at the stop line holds a green, and which of a stage's movements go in its turn, are
+  only tested.
+- A shared approach's green ends only as the turn passes to a stage that doesn't have it, or with
+  the run. So it gets no flashing or yellow between two turns that both have it.
 - A pulse extends the green until one extension time after it, even if it came before the green.
   Only another pulse moves that time.
-- A failed detector, a pulse, or a vehicle on the loop at a red leaves its movement with a green or a
-  request for one. Only a green clears a request. The next stage has a request, and none that has
-  one is passed over.
-- A request is granted within one turn for each stage, and one more change. A *change* is the plan's
-  longest flashing plus its longest clearance or yellow. A *turn* is a change, the longest red and
-  yellow with its maximum green, and 0.2 s. For the example, that comes to 133.4 s.
+- A failed detector, a pulse, or a vehicle on the loop at a red leaves its movement with a green or
+  a request for one. Only a green clears a request. The turn passes only to a stage with a waiting
+  movement, and no such stage is passed over.
+- A request is granted within one turn for each stage, and one more change, even beside a green that
+  stays. A stage that's repeated counts each time. A *change* is the plan's longest flashing plus
+  its longest clearance or yellow. A *turn* is a change, the longest red and yellow with its maximum
+  green, and 0.2 s. That comes to 133.4 s for bundesstrasse.json, and 258.8 s for four_stages.json.
 - All through a run, a movement with a failed detector never goes without a green for longer than
   that and its red and yellow. No other detector ever reports a fault.
 
@@ -134,7 +167,7 @@ while no other stage is waiting.
 The proofs are about calls that return, so they don't rule out a panic.
 
 **Checked as the file is read:** numbers are in range, each conflict is given in both directions,
-and no clearance is shorter than its yellow.
+no clearance is shorter than its yellow, and the stages keep the rules above.
 
 **Only tested:**
 - Decoding the JSON and its defaults, that a valid file is accepted, and reading the detectors'
