@@ -356,6 +356,7 @@ data Busy {
   red_yellow: RedYellow,
   queue_gap: QueueGap,
   walk: ShortTime,
+  is_shared: Bool = false,
 }
 
 fn range<T: Ordered + Shown + Copy>(ends: [T; 2]) -> Text {
@@ -363,6 +364,7 @@ fn range<T: Ordered + Shown + Copy>(ends: [T; 2]) -> Text {
 }
 
 fn Busy.file(self) -> Text {
+  stages = if @is_shared { `"stages": [["road"], ["walk"], ["road"]],` } else { "" }
   """
     \{
       "approaches": [\{
@@ -372,6 +374,7 @@ fn Busy.file(self) -> Text {
       }],
       "crossings": [\{"name": "walk", "green": {@walk}}],
       "clearances": \{"road": \{"walk": {@yellow}}, "walk": \{"road": 0}},
+      {stages}
       "placements": \{"none": \{}},
       "extensions": [0],
       "drivers": \{"reaction": {range(@reactions)}, "braking": {range(@brakings)}},
