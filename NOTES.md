@@ -7,7 +7,8 @@ None.
 1. Conflicting movements are never green together, whatever the stages.
 2. A clearance time is never shortened.
 3. Every green ends with exactly one recorded reason.
-4. A failed detector is a standing request, so its approach still gets served.
+4. A failed detector is a standing request, so its approach still gets served. It asks at once, even
+   if the approach has a `call_delay`.
 5. A driver counts as trapped only if they can neither stop comfortably nor clear the junction, and
    every such driver counts.
 6. A comparison is fair: every run meets the same traffic, and no waiting vehicle is left out of
@@ -19,6 +20,9 @@ None.
    them.
 10. Every request, a failed detector's too, is granted within one turn for each stage and one more
     change, even beside a green that stays.
+11. A vehicle that only passes a placement's detector never stops the main road for an approach with
+    a `call_delay`.
+12. Once a vehicle has stood on the loop at red for the `call_delay`, its approach has a request.
 
 ## Other rules that a user would notice
 - A driver has cleared the junction if they're over the stop line before red, and out of the far
@@ -31,7 +35,10 @@ None.
   named together. A `stages` of `null` counts as left out.
 - When a stage's turn comes, all of its approaches go. A crossing goes only if it was asked for by
   then, or is asked for while no other stage is waiting. If a run's first request is in the first
-  stage, only those who ask go in that turn.
+  stage, only those who ask go in that turn, so an approach still waits out its `call_delay` then.
+- The loop can't tell who is on it. Vehicles that follow each other over it with no break count as
+  one wait, and one that's still driving over it at red asks if the `call_delay` is short enough.
+- A `call_delay` of `null` counts as left out.
 - A placement may leave an approach out, which then has only its loop at the stop line. A movement
   that the table of conflicts leaves out conflicts with nothing, and so goes with the first stage
   unless the file has `stages`.
