@@ -20,6 +20,7 @@ data Demand {
   is_due: Bool = false,  // Its turn has come, and it's waiting for the junction to clear.
   extended_until: Seconds = 0,
   queue_until: Seconds = 0,
+  occupied_since: Seconds? = none,  // At red, with no break. It's kept only for a `call_delay`.
 }
 
 pub type Controller {
@@ -65,10 +66,18 @@ pub spec fn Controller.is_in_hand(self, movement: Int) -> Bool {
   @requested_at(movement) is not none or @signals.has_open(movement)
 }
 
-spec fn asks_for_green(reading: Reading, signals: Signals, movement: Int) -> Bool {
-  reading.has_fault
-    or reading.has_pulse
-    or (reading.is_occupied and signals.is_back_at_red(movement))
+spec fn Controller.occupied_since(self, movement: Int) -> Seconds? {
+  @demands.get(movement)?.occupied_since
+}
+
+spec fn Controller.asks_for_green(self, reading: Reading, movement: Int) -> Bool {
+  is_occupied_at_red = reading.is_occupied and @signals.is_back_at_red(movement)
+  if @signals.plan.timings.get(movement)?.call_delay is some(delay) {
+    waited = @signals.now.units - (@occupied_since(movement) else @signals.now).units
+    reading.has_fault or (is_occupied_at_red and waited >= delay.units)
+  } else {
+    reading.has_fault or reading.has_pulse or is_occupied_at_red
+  }
 }
 
 pub spec fn Controller.keeps_requests_of(self, before: Controller) -> Bool {
@@ -123,9 +132,10 @@ pub fn Controller.decide(edit self, readings: [Reading]) {
   // A request keeps its date until then, so its wait is never counted afresh.
   claim @keeps_requests_of(old self)
 
-  // A pulse, or a vehicle on the loop at a red, asks for green too.
+  // A pulse, or a vehicle on the loop at a red, asks for green too. With a `call_delay`, only the
+  // vehicle does, once that time is up.
   claim every movement, reading in readings {
-    if asks_for_green(reading, old @signals, movement) { @is_in_hand(movement) }
+    if (old self).asks_for_green(reading, movement) { @is_in_hand(movement) }
   }
 
   // So a failed detector's movement goes on being served in time.
@@ -162,6 +172,7 @@ pub fn Controller.decide(edit self, readings: [Reading]) {
   claim @has_decided()
 
   @extend_greens(readings)
+  @time_loops(readings)
 
   // Greens end and the turn passes by the same answer, so none ends for a stage that doesn't come.
   next = @next_stage(readings)
@@ -214,9 +225,22 @@ fn Controller.extend_greens(edit self, readings: [Reading]) {
   }
 }
 
+fn Controller.time_loops(edit self, readings: [Reading]) {
+  for movement, reading in readings {
+    if @signals.plan.timings[movement].call_delay is none { continue }
+    since = @demands[movement].occupied_since else @signals.now
+    @demands[movement].occupied_since = if @is_occupied_at_red(movement, reading) {
+      since
+    } else {
+      none
+    }
+  }
+}
+
 spec fn Controller.after_pulses(self, readings: [Reading]) -> Controller {
   var controller = self
   controller.extend_greens(readings)
+  controller.time_loops(readings)
   controller
 }
 
@@ -452,13 +476,21 @@ fn Controller.oldest_rival_request(self) -> Seconds? {
   oldest
 }
 
-fn Controller.is_asking(self, movement: Size, reading: Reading) -> Bool {
-  claim result == asks_for_green(reading, @signals, movement)
+// A vehicle that's on the loop before red is only driving over it.
+fn Controller.is_occupied_at_red(self, movement: Size, reading: Reading) -> Bool {
+  reading.is_occupied and @signals.aspect(movement) == :red
+}
 
-  // A vehicle that's on the loop before red is only driving over it.
-  reading.has_fault
-    or reading.has_pulse
-    or (reading.is_occupied and @signals.aspect(movement) == :red)
+fn Controller.is_asking(self, movement: Size, reading: Reading) -> Bool {
+  claim result == @asks_for_green(reading, movement)
+
+  // A failed detector is a standing request, which no `call_delay` puts off.
+  if reading.has_fault { return true }
+
+  delay = @signals.plan.timings[movement].call_delay
+    else return reading.has_pulse or @is_occupied_at_red(movement, reading)
+  since = @demands[movement].occupied_since else @signals.now
+  @is_occupied_at_red(movement, reading) and @signals.now >= since + delay
 }
 
 fn Controller.take_requests(edit self, readings: [Reading]) {
@@ -469,11 +501,11 @@ fn Controller.take_requests(edit self, readings: [Reading]) {
   claim identical(@signals, old @signals) and @keeps_requests_of(old self)
   claim @has_extensions_of(old self)
   claim every movement, reading in readings {
-    if asks_for_green(reading, @signals, movement) { @is_in_hand(movement) }
+    if @asks_for_green(reading, movement) { @is_in_hand(movement) }
   }
 
   claim every movement, reading in readings {
-    asks_for_green(reading, @signals, movement)
+    @asks_for_green(reading, movement)
       or @requested_at(movement) == (old self).requested_at(movement)
   }
 
@@ -539,8 +571,7 @@ spec fn is_between(from: Size, stage: Size, to: Size) -> Bool {
 
 // A request that's made in these very readings counts too.
 spec fn Controller.is_waiting(self, readings: [Reading], movement: Int) -> Bool {
-  is_asking =
-    readings.get(movement) is some(reading) and asks_for_green(reading, @signals, movement)
+  is_asking = readings.get(movement) is some(reading) and @asks_for_green(reading, movement)
   (@requested_at(movement) is not none or is_asking) and not @is_in(movement, @stage)
 }
 
@@ -610,7 +641,7 @@ fn Controller.start_greens(edit self) {
       timing = @signals.plan.timings[movement]
       queue_until = @signals.now + timing.red_yellow + timing.queue_gap
       edit demand = @demands[movement]
-      demand = Demand { extended_until: demand.extended_until, queue_until }
+      demand = Demand { ..demand, requested_at: none, is_due: false, queue_until }
     }
   }
 }

@@ -305,6 +305,80 @@ test "a shared green's maximum is counted from a movement that's still waiting" 
   expect greens(spells, 40, with_shared_east())[0] == "east 2.0-39.0 max_green"
 }
 
+fn with_call_delay(delay: Interval, plan: Plan = t_junction()) -> Plan {
+  var delayed = plan
+  delayed.timings[north].call_delay = delay
+  delayed
+}
+
+fn on_north_loop(from: Seconds, to: Seconds) -> Spell {
+  Spell { movement: north, reading: occupied, from, to }
+}
+
+test "with a call_delay, pulses never ask for green" {
+  expect greens([pulse_at(east, 0), lasting(north, pulse)], 200, with_call_delay(each(0, 20)))
+    == ["east 2.0-204.0 end_of_run"]
+}
+
+// A request ends a green 0.1 s later, and then it flashes for 4 s.
+test "the loop asks as its call_delay ends, and the request stands even if the loop then empties" {
+  delay: Interval = each(0, 0.1, 12.5, 120)
+  plan = with_call_delay(delay)
+  expect greens([pulse_at(east, 0), on_north_loop(10, 10 + delay)], 200, plan)
+    == ["east 2.0-{delay + 14.1} gap", "north {delay + 20.1}-204.0 end_of_run"]
+  expect greens([pulse_at(east, 0), on_north_loop(10, 9.9 + delay)], 200, plan)
+    == ["east 2.0-204.0 end_of_run"]
+}
+
+test "a call_delay starts afresh after the shortest break" {
+  spells = [pulse_at(east, 0), on_north_loop(10, 29.8), on_north_loop(30, 200)]
+  expect greens(spells, 60, with_call_delay(20))[0] == "east 2.0-54.1 gap"
+}
+
+// North is green from 12 s, and back at red at 24 s.
+test "time on the loop before red doesn't count toward a call_delay" {
+  spells = [on_north_loop(0, 10), pulse_at(east, 13), on_north_loop(15, 200)]
+  expect greens(spells, 39, with_call_delay(10))[..2]
+    == ["north 12.0-21.0 gap", "east 26.0-38.1 gap"]
+}
+
+test "a maximum is counted from the end of the rival's call_delay" {
+  expect greens([lasting(east, pulse), on_north_loop(10, 200)], 60, with_call_delay(15))[0]
+    == "east 2.0-49.0 max_green"
+}
+
+// North is green from 17 s, for the crossing's sake, and its minimum is over at 22 s.
+test "an approach with a call_delay goes with its stage unasked, and pulses extend its green" {
+  start = [pulse_at(east, 0), pulse_at(walk, 1), pulse_at(east, 18)]
+  plan = with_call_delay(120)
+  expect greens(start, 25, plan)[1] == "north 17.0-26.0 gap"
+  expect greens(start + [pulse_at(north, 21)], 25, plan)[1] == "north 17.0-28.0 gap"
+}
+
+test "with a call_delay, a pulse that comes before the green still extends it" {
+  var plan = t_junction()
+  plan.timings[north] = Timing { ..road, red_yellow: 0, min_green: 0.1, call_delay: 5 }
+  follower = Spell { ..pulse_at(north, 4.9), reading: Reading { ..occupied, has_pulse: true } }
+  spells = [on_north_loop(0, 5), follower, pulse_at(east, 5.1)]
+  expect greens(spells, 10, plan)[0] == "north 5.0-11.9 gap"
+}
+
+test "a failed detector asks at once, whatever its call_delay" {
+  spells = [lasting(north, fault), lasting(east, occupied)]
+  expect greens(spells, 130, with_call_delay(each(0, 20, 120))) == greens(spells, 130)
+}
+
+// East's minimum is over at 7 s. It stays if north's stage, which has it too, is next by then.
+test "a call_delay that ends at the very moment that a shared green would can still make it stay" {
+  (delay, green): (Interval, Str) =
+    each((6, "east 2.0-19.0 end_of_run"), (6.1, "east 2.0-11.0 gap"))
+  var plan = t_junction()
+  plan.clearances.retain((pair, _) => pair != (east, north) and pair != (north, east))
+  staged = with_stages(plan, [[east, west], [east, north], [walk]])
+  spells = [pulse_at(east, 0), pulse_at(west, 0), pulse_at(walk, 1), on_north_loop(1, 200)]
+  expect greens(spells, 15, with_call_delay(delay, staged))[0] == green
+}
+
 type Tenths = Int where 1 <= it <= 300
 data Period { readings: [Reading; 4], length: Tenths }
 

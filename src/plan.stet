@@ -12,6 +12,8 @@ pub data Timing {
   flashing: Interval,
   yellow: Interval,
   queue_gap: Interval,  // A queue has gone once the loop at the stop line is empty for this long.
+  // If there is one, pulses don't ask for green, and the loop asks only after this long at red.
+  call_delay: Interval? = none,
 }
 
 // For each movement, the stages that it's in. They're numbered from 0, in the order of their turns.
