@@ -22,6 +22,7 @@ const moving_off: Seconds = 1
 type Name = Text where not it.is_blank(), "can't be blank"
 type Positive = Seconds where 0 < it <= 3600, "must be 0.1 to 3600"
 type QueueGap = Seconds where 1 <= it <= 10, "must be 1 to 10"
+type CallDelay = Seconds where 0 <= it <= 120, "must be 0 to 120"
 type Offset = Seconds where it >= 0, "can't be negative"
 type PerHour = F64 where 0.0 <= it <= 3600.0, "must be 0 to 3600"
 type Meters = F64 where 0.0 <= it <= 2000.0, "must be 0 to 2000"
@@ -43,6 +44,7 @@ data ApproachEntry {
   yellow: Positive,
   length_m: Length? = none,
   queue_gap: QueueGap = 2,
+  call_delay: CallDelay? = none,
 } where min_green <= max_green, "min_green can't be above max_green"
 
 data CrossingEntry {
@@ -125,6 +127,7 @@ spec fn File.has_times_of(self, plan: Plan) -> Bool {
       and timing.flashing == @flashing_green
       and timing.yellow == entry.yellow
       and timing.queue_gap == entry.queue_gap
+      and timing.call_delay == entry.call_delay
   }
 
   are_approaches_kept and every at, entry in @crossings {
@@ -135,6 +138,7 @@ spec fn File.has_times_of(self, plan: Plan) -> Bool {
       and timing.max_green == entry.green
       and timing.flashing == @flashing_green
       and timing.yellow == 0
+      and timing.call_delay is none
   }
 }
 
@@ -286,7 +290,7 @@ fn named_field(path: Str, source: [u8]) -> Text? {
 
   document = json.parse(source)
   for at, entry in document.at("approaches").items().list() {
-    for field in ["length_m", "queue_gap"] {
+    for field in ["length_m", "queue_gap", "call_delay"] {
       if path == "approaches[{at}].{field}" {
         return "approaches: {entry.at("name").text()}: {field}"
       }
@@ -323,6 +327,7 @@ fn File.timings(self) -> List<Timing> {
     flashing: @flashing_green,
     yellow: entry.yellow,
     queue_gap: entry.queue_gap,
+    call_delay: entry.call_delay,
   })
 
   crossings = @crossings.map(entry => Timing {

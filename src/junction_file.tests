@@ -222,6 +222,24 @@ test "a queue_gap is 1 to 10 s, to a tenth, and any other is refused" {
   expect complaint(`"yellow": 3`, `"yellow": 3, "queue_gap": 10`) == "accepted"
 }
 
+test "a call_delay is its own approach's, and 0 isn't the same as none" {
+  (value, delay): (Str, Interval?) = each(("0", 0), ("12.5", 12.5), ("120", 120), ("null", none))
+  plan = parse(example.replace(`"yellow": 3`, "\"yellow\": 3, \"call_delay\": {value}")).plan
+  expect plan.timings.map(timing => timing.call_delay) == [none, none, delay, none]
+}
+
+test "a call_delay is 0 to 120 s, to a tenth, and any other is refused" {
+  (value, reason) = each(
+    ("-0.1", "must be 0 to 120"),
+    ("120.1", "must be 0 to 120"),
+    ("3601", "must be 0 to 120"),
+    ("2.55", "must have at most 1 digits after the point"),
+    (`"long"`, "must be a number"),
+  )
+  expect complaint(`"yellow": 3`, "\"yellow\": 3, \"call_delay\": {value}")
+    == "approaches: north: call_delay: {reason}"
+}
+
 type Layouts = List<[List<Meters>; 3]> where 2 <= it.size <= 3
 
 test "in any file that's accepted, a placement's numbers are those that it gets alone" (
