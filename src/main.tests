@@ -589,3 +589,184 @@ test "stages that have a conflict, or leave a movement out, are refused" with sc
       == refusal("j.json: stages: no stage has side-walk")
   })
 }
+
+fn delaying(approach: Str, seconds: Str) -> (Text, Text) {
+  adding_field(approach, "\"call_delay\": {seconds}")
+}
+
+test "a side road's call_delay gives the main road fewer greens" with scenarios {
+  changes: List<(Text, Text)> = [delaying("north", "20")]
+  summary = """
+    Movement  Stage  Greens  Arrived  Unfinished  Trapped  Delay (s)
+    east          1      53      534           4        1        8.7
+    west          1      53      411           6        2        8.1
+    north         2      53      155           4        0       23.1
+    walk          2       6        9           0        -       31.6
+    
+    Ended by        Greens  Trapped
+    gap                158        3
+    max_green            0        0
+    detector_fault       0        0
+    walk_time            6        0
+    end_of_run           1        0
+
+    """
+  with_tool(() => {
+    command = "run j.json --placement near --extension 2.5 --duration 3600s"
+    expect run_changed(command, changes) == CommandResult { stdout: summary }
+  })
+}
+
+test "a call_delay may have a tenth" with scenarios {
+  changes: List<(Text, Text)> = [delaying("north", "12.5")]
+  greens = """
+    movement,start,end,reason,trapped
+    east,17.1,71.9,gap,0
+    west,19.4,71.9,gap,0
+    north,77.9,87.2,gap,0
+    east,93.2,110.8,gap,0
+    west,93.2,110.8,gap,0
+    north,116.8,133.8,gap,0
+    walk,117.8,127.8,walk_time,0
+    east,139.8,203.9,gap,0
+    west,139.8,203.9,gap,0
+    north,209.9,221.3,gap,0
+    east,227.3,273.7,gap,0
+    west,227.3,273.7,gap,0
+    north,279.7,298.3,gap,0
+
+    """
+  with_tool(() => {
+    command = "run j.json --placement far --extension 4 --duration 300s --greens"
+    expect run_changed(command, changes) == CommandResult { stdout: greens }
+  })
+}
+
+test "with a call_delay of 0, the loop asks but a far detector doesn't" with scenarios {
+  changes: List<(Text, Text)> = [delaying("north", "0")]
+  greens = """
+    movement,start,end,reason,trapped
+    east,17.1,70.4,gap,0
+    west,19.4,70.4,gap,0
+    north,76.4,85.7,gap,0
+    east,91.7,108.7,gap,0
+    west,91.7,108.7,gap,0
+    north,114.7,132.1,gap,0
+    walk,115.7,125.7,walk_time,0
+    east,138.1,179.0,gap,0
+    west,138.1,179.0,gap,0
+    north,185.0,196.4,gap,0
+    east,202.4,249.3,gap,0
+    west,202.4,249.3,gap,0
+    north,255.3,264.3,gap,0
+    east,270.3,290.9,gap,0
+    west,270.3,290.9,gap,0
+    north,296.9,305.9,end_of_run,0
+
+    """
+  with_tool(() => {
+    command = "run j.json --placement far --extension 2.5 --duration 300s --greens"
+    expect run_changed(command, changes) == CommandResult { stdout: greens }
+  })
+}
+
+test "an approach goes with its stage, however long its call_delay" with scenarios {
+  changes: List<(Text, Text)> = [delaying("west", "120")]
+  greens = """
+    movement,start,end,reason,trapped
+    east,15.7,50.6,gap,0
+    north,56.6,65.9,gap,0
+    east,71.9,99.4,gap,0
+    west,71.9,99.4,gap,0
+    north,105.4,123.9,gap,0
+    walk,106.4,116.4,walk_time,0
+    east,129.9,147.4,gap,0
+    west,129.9,147.4,gap,0
+    north,153.4,164.4,gap,0
+    walk,154.4,164.4,walk_time,0
+    east,173.4,203.3,gap,0
+    west,173.4,203.3,gap,0
+    north,209.3,220.7,gap,0
+    east,226.7,241.2,gap,0
+    west,226.7,241.2,gap,0
+    north,247.2,256.2,gap,0
+    east,262.2,304.0,end_of_run,0
+    west,262.2,304.0,end_of_run,0
+
+    """
+  with_tool(() => {
+    command = "run j.json --placement pair --extension 2.5 --duration 300s --greens"
+    expect run_changed(command, changes) == CommandResult { stdout: greens }
+  })
+}
+
+test "every approach may have a call_delay" with scenarios {
+  changes: List<(Text, Text)> = [
+    (`"per_hour": 520`, `"per_hour": 400`),
+    (`"per_hour": 440`, `"per_hour": 400`),
+    (`"per_hour": 140`, `"per_hour": 400`),
+    (`"min_green": 8`, `"min_green": 5`),
+    (`"max_green": 45`, `"max_green": 10`),
+    (`"max_green": 20`, `"max_green": 10`),
+    (`"yellow": 4`, `"yellow": 3`),
+    (`"yellow": 3`, `"yellow": 3, "call_delay": 15`),
+    no_flashing,
+  ]
+  summary = """
+    Movement  Stage  Greens  Arrived  Unfinished  Trapped  Delay (s)
+    east          1      33      203           5        8       13.8
+    west          1      33      195           3        2       14.2
+    north         2      32      215           7        1       14.6
+    walk          2      12       12           0        -       10.7
+    
+    Ended by        Greens  Trapped
+    gap                 81        9
+    max_green           15        2
+    detector_fault       0        0
+    walk_time           12        0
+    end_of_run           2        0
+
+    """
+  with_tool(() => {
+    command = "run j.json --placement far --extension 4 --duration 1800s --seed 2"
+    expect run_changed(command, changes) == CommandResult { stdout: summary }
+  })
+}
+
+test "a shared approach may have a call_delay" with scenarios {
+  changes: List<(Text, Text)> = [
+    delaying("W-left", "5"),
+    delaying("S-right", "10"),
+    (`"per_hour": 30`, `"per_hour": 60`),
+    (`["W", "E"],`, `["W", "E"], ["W", "side-walk"],`),
+  ]
+  summary = """
+    Movement     Stage  Greens  Arrived  Unfinished  Trapped  Delay (s)
+    W          1+2+3+5      19      325           4        0        7.3
+    E                1      21      264           2        0       25.1
+    W-left           3      21       45           3        0       41.1
+    S-left           4      18       61           1        1       40.8
+    S-right        3+4      21       87           2        1       27.9
+    side-walk      2+5      19       35           1        -       25.0
+    
+    Ended by        Greens  Trapped
+    gap                 90        2
+    max_green            7        0
+    detector_fault       0        0
+    walk_time           19        0
+    end_of_run           3        0
+
+    """
+  with_tool(() => {
+    command = "run j.json --placement pair --extension 2.5 --duration 1800s"
+    expect run_changed(command, changes, four_stages) == CommandResult { stdout: summary }
+  })
+}
+
+test "a call_delay that's out of range is refused" with scenarios {
+  changes = [delaying("north", each("120.1", "-1"))]
+  with_tool(() => {
+    expect run_changed("run j.json --placement near --extension 2.5", changes)
+      == refusal("j.json: approaches: north: call_delay: must be 0 to 120")
+  })
+}
