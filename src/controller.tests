@@ -647,3 +647,44 @@ test "under any stages, everyone who asks is granted a green within a turn of ea
     }
   }
 }
+
+type CallDelays = List<Brief?> where it.size <= 7
+
+// This looks only at the lamps and the readings, and counts the ticks that each loop is occupied.
+// The yellows are at least 0.1 s, as a file's are.
+test "under any stages, an approach with a call_delay asks just when its loop or a fault says" (
+  times: AnyTimes,
+  conflicts: List<(u8, u8, Brief, Brief)>,
+  wishes: Wishes,
+  delays: CallDelays,
+  periods: Periods,
+) {
+  with_yellows = times.map(each => Times { ..each, yellow: max(each.yellow, 0.1) })
+  var plan = with_any_stages(any_plan(with_yellows, conflicts), wishes)
+  for movement, each in times {
+    if not each.is_crossing and delays.get(movement) is some(delay) {
+      plan.timings[movement].call_delay = delay
+    }
+  }
+
+  var controller = Controller.new(plan, 3), ticks_at_red = List.filled(times.size, 0)
+  var asked_at: List<Seconds?> = List.filled(times.size, none)
+  for readings in ticks_of(periods, times.size) {
+    were_red = List.filled_by(times.size, movement => controller.signals.aspect(movement) == :red)
+    controller.decide(readings)
+    for movement, reading in readings {
+      delay = plan.timings[movement].call_delay else continue
+      is_waiting = reading.is_occupied and were_red[movement]
+      ticks_at_red[movement] = if is_waiting { ticks_at_red[movement] + 1 } else { 0 }
+      if controller.signals.is_open(movement) {
+        asked_at[movement] = none
+      } else if reading.has_fault or ticks_at_red[movement] > delay.units {
+        asked_at[movement] = asked_at[movement] else controller.signals.now
+      }
+
+      expect controller.demands[movement].requested_at == asked_at[movement]
+    }
+
+    controller.advance()
+  }
+}

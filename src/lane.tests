@@ -340,6 +340,7 @@ type ShortTime = Seconds where 0.1 <= it <= 7
 type ReactionTime = Seconds where 0.2 <= it <= 5
 type QueueGap = Seconds where 1 <= it <= 10
 type RedYellow = Seconds where 0 <= it <= 60
+type CallDelay = Seconds where 0 <= it <= 120
 type Kmh = Int where 5 <= it <= 200
 type Braking = Int where 1 <= it <= 10
 type PerHour = Int where 300 <= it <= 3600
@@ -357,6 +358,7 @@ data Busy {
   queue_gap: QueueGap,
   walk: ShortTime,
   is_shared: Bool = false,
+  call_delay: CallDelay? = none,
 }
 
 fn range<T: Ordered + Shown + Copy>(ends: [T; 2]) -> Text {
@@ -365,11 +367,12 @@ fn range<T: Ordered + Shown + Copy>(ends: [T; 2]) -> Text {
 
 fn Busy.file(self) -> Text {
   stages = if @is_shared { `"stages": [["road"], ["walk"], ["road"]],` } else { "" }
+  call_delay = if @call_delay is some(delay) { "\"call_delay\": {delay}," } else { "" }
   """
     \{
       "approaches": [\{
         "name": "road", "per_hour": {@per_hour}, "speed_kmh": {range(@speeds)},
-        "junction_width_m": 10, "yellow": {@yellow}, "queue_gap": {@queue_gap},
+        "junction_width_m": 10, "yellow": {@yellow}, "queue_gap": {@queue_gap}, {call_delay}
         "min_green": {min(@greens[0], @greens[1])}, "max_green": {max(@greens[0], @greens[1])}
       }],
       "crossings": [\{"name": "walk", "green": {@walk}}],
@@ -437,4 +440,27 @@ test "a vehicle that comes to the line behind a straggler gets over it in the ne
 
   outcomes = got_over(junction_file.parse(busy.file()), false, 0)
   expect outcomes.size > 15 and not outcomes.has(false)
+}
+
+// This goes by the vehicles, and not by what the loop makes of them.
+test "a vehicle that has stood first at a red for the call_delay has a request" (
+  busy: Busy,
+  call_delay: CallDelay,
+  seed: u8,
+) {
+  junction = junction_file.parse(Busy { ..busy, call_delay, greens: [busy.greens[0], 7] }.file())
+  :vehicles(road) = junction.movements[0].traffic else panic("that's the approach")
+  var lane = Lane.new(road, [], random.new(seed)), controller = Controller.new(junction.plan, 0)
+  var reading = Reading {}, ticks_stood = 0
+  while controller.signals.now < 900 {
+    controller.decide([reading, Reading { has_pulse: true }])
+    aspect = controller.signals.aspect(0)
+    first = lane.vehicles.filter(vehicle => vehicle.distance >= 0.0).first()
+    is_standing = first is some(vehicle) and vehicle.speed == 0.0 and vehicle.is_stopping
+    ticks_stood = if is_standing and aspect == :red { ticks_stood + 1 } else { 0 }
+    expect ticks_stood <= call_delay.units or controller.is_requested(0)
+
+    reading = lane.step(aspect, controller.signals.now)
+    controller.advance()
+  }
 }

@@ -11,6 +11,15 @@ for failure in "" "--failed east" "--failed north" "--failed walk"; do
   python3 "$here/check_greens.py" junction.json greens.csv
 done
 
+# Every approach has the longest call_delay.
+sed 's/"yellow"/"call_delay": 120, "yellow"/' "$here/../examples/bundesstrasse.json" > junction.json
+
+for failure in "" "--failed north"; do
+  "$PROGRAM" run junction.json --placement pair --extension 2.5 --duration 48h $failure --greens \
+    > greens.csv
+  python3 "$here/check_greens.py" junction.json greens.csv
+done
+
 cp "$here/../examples/four_stages.json" junction.json
 
 for failure in "" "--failed W" "--failed S-right"; do
