@@ -52,6 +52,7 @@ pub type Controller {
 
 pub fn Controller.new(plan: Plan, extension: Interval) -> Controller {
   claim result.stages == plan.stages() and result.extension == extension
+  claim every demand in result.demands { demand.occupied_since is none }
 
   demands = List.filled(plan.size(), Demand {})
   Controller { signals: Signals.new(plan), demands, extension, stages: plan.stages() }
@@ -111,6 +112,29 @@ spec fn Controller.has_extensions_after(self, before: Controller, readings: [Rea
   }
 }
 
+spec fn Controller.has_loop_times_of(self, before: Controller) -> Bool {
+  every movement in 0..before.demands.size {
+    @occupied_since(movement) == before.occupied_since(movement)
+  }
+}
+
+spec fn Controller.has_loop_times_after(self, before: Controller, readings: [Reading]) -> Bool {
+  every movement, reading in readings {
+    if before.signals.plan.timings.get(movement)?.call_delay is not none {
+      if reading.is_occupied and before.signals.is_back_at_red(movement) {
+        @occupied_since(movement) == (before.occupied_since(movement) else before.signals.now)
+      } else {
+        @occupied_since(movement) is none
+      }
+    }
+  }
+}
+
+// Says whether the loop has been occupied at red, with no break, for this long.
+spec fn Controller.has_been_occupied_for(self, movement: Int, time: Interval) -> Bool {
+  @occupied_since(movement) is some(since) and since.units + time.units <= @signals.now.units
+}
+
 pub fn Controller.is_requested(self, movement: Size) -> Bool {
   @demands[movement].requested_at is not none
 }
@@ -136,6 +160,21 @@ pub fn Controller.decide(edit self, readings: [Reading]) {
   // vehicle does, once that time is up.
   claim every movement, reading in readings {
     if (old self).asks_for_green(reading, movement) { @is_in_hand(movement) }
+  }
+
+  // That time starts when the loop is first occupied at red, and afresh after any break.
+  claim @has_loop_times_after(old self, readings)
+
+  // So nobody is stopped for a vehicle that only passes a detector, and no request is backdated.
+  claim every movement, reading in readings {
+    if @signals.plan.timings[movement].call_delay is some(delay)
+        and (old self).requested_at(movement) is none
+        and @requested_at(movement) is some(at) {
+      // A plan with no yellow, which no file has, can go from green to red within this call.
+      is_just_red = reading.is_occupied and delay == 0 and (old self).signals.has_open(movement)
+      at == @signals.now
+        and (reading.has_fault or @has_been_occupied_for(movement, delay) or is_just_red)
+    }
   }
 
   // So a failed detector's movement goes on being served in time.
@@ -191,6 +230,7 @@ pub fn Controller.decide(edit self, readings: [Reading]) {
 // Each tick needs its own decision, or a deadline could pass with nothing done.
 pub fn Controller.advance(edit self) {
   proved require @has_decided()
+  claim @has_loop_times_of(old self)
   claim every movement in 0..@demands.size {
     if (old self).has_served(movement) and (old self).is_in_hand(movement) { @has_served(movement) }
   }
@@ -210,7 +250,7 @@ pub fn Controller.finish(take self) -> Signals {
 
 fn Controller.extend_greens(edit self, readings: [Reading]) {
   claim @has_requests_of(old self) and identical(@signals, old @signals)
-  claim @has_extensions_after(old self, readings)
+  claim @has_extensions_after(old self, readings) and @has_loop_times_of(old self)
 
   now = @signals.now
   for movement, reading in readings {
@@ -226,6 +266,9 @@ fn Controller.extend_greens(edit self, readings: [Reading]) {
 }
 
 fn Controller.time_loops(edit self, readings: [Reading]) {
+  claim @has_requests_of(old self) and identical(@signals, old @signals)
+  claim @has_extensions_of(old self) and @has_loop_times_after(old self, readings)
+
   for movement, reading in readings {
     if @signals.plan.timings[movement].call_delay is none { continue }
     since = @demands[movement].occupied_since else @signals.now
@@ -499,13 +542,13 @@ fn Controller.take_requests(edit self, readings: [Reading]) {
   }
 
   claim identical(@signals, old @signals) and @keeps_requests_of(old self)
-  claim @has_extensions_of(old self)
+  claim @has_extensions_of(old self) and @has_loop_times_of(old self)
   claim every movement, reading in readings {
     if @asks_for_green(reading, movement) { @is_in_hand(movement) }
   }
 
   claim every movement, reading in readings {
-    @asks_for_green(reading, movement)
+    (@asks_for_green(reading, movement) and @requested_at(movement) == @signals.now)
       or @requested_at(movement) == (old self).requested_at(movement)
   }
 
@@ -526,7 +569,7 @@ spec fn Controller.is_ready_for(self, stage: Size) -> Bool {
 fn Controller.give_turns(edit self, next: Size?) {
   proved require @greens_can_go_on(next) and @is_next_or_none([], next)
   claim @turn_can_go_on() and @has_requests_of(old self) and identical(@signals, old @signals)
-  claim @has_extensions_of(old self)
+  claim @has_extensions_of(old self) and @has_loop_times_of(old self)
 
   // The next stage gets its turn once all who were due have started, and every green left stays.
   claim @stage
@@ -629,8 +672,13 @@ fn Controller.start_greens(edit self) {
   proved require @turn_can_go_on()
   claim every at, green in old @signals.greens { @signals.greens[at] == green }
   claim @has_decided() and @keeps_requests_of(old self) and @has_extensions_of(old self)
+  claim @has_loop_times_of(old self)
   claim every movement in 0..@demands.size {
     if (old self).signals.has_open(movement) { @signals.has_open(movement) }
+  }
+
+  claim every movement in 0..@demands.size {
+    @requested_at(movement) is none or @requested_at(movement) == (old self).requested_at(movement)
   }
 
   for movement in 0..@demands.size {
