@@ -56,7 +56,7 @@ Times are in seconds, to a tenth. A range is written `{"low": 55, "high": 85}`.
 
 | Field | What it holds |
 |-|-|
-| `approaches` | One for each lane: `name`, vehicles `per_hour`, a range of `speed_kmh`, `junction_width_m` from the stop line to the far side, `min_green`, `max_green` and `yellow`. Optionally, `length_m` and `queue_gap` |
+| `approaches` | One for each lane: `name`, vehicles `per_hour`, a range of `speed_kmh`, `junction_width_m` from the stop line to the far side, `min_green`, `max_green` and `yellow`. Optionally, `length_m`, `queue_gap` and `call_delay` |
 | `crossings` | Optional. Each has a `name` and a fixed `green`, with random requests `per_hour`, listed ones in `requests_at`, or both |
 | `clearances` | The table of conflicts. `"east": {"north": 6}` keeps 6 s between the end of east's green and the start of north's, yellow included. Give both directions |
 | `stages` | Optional. The stages in the order of their turns, each a list of movements. Without it, each movement joins the first stage in which it conflicts with nothing |
@@ -102,6 +102,19 @@ An approach that's in several stages, as W and S-right are, is *shared*.
 
 A crossing may be in several stages too, but never stays. It holds the stage for its fixed time.
 
+## Letting a side road wait
+An approach asks for green as soon as a vehicle passes one of its detectors, or is on its loop at the
+stop line at red. Give it a `call_delay`, from 0 to 120 s, and it asks only once that loop has been
+occupied at red for so long without a break. Its vehicles then go in groups. In bundesstrasse.json,
+with `near` and 2.5 s, `"call_delay": 20` on north takes the main road from 554 greens in 8 hours to
+437, and north's delay from 16.1 s to 22.9 s.
+
+- Time on the loop before red doesn't count. If the loop empties first, the time starts afresh.
+- Pulses never ask, even with 0, so 0 isn't the same as leaving it out. They still extend the green.
+- The request dates from the end of the delay, and other greens' maximums are counted from then.
+- The approach still goes when its stage gets a turn for another movement, even if it hasn't asked.
+- A failed detector still asks at once, since its approach has to be served.
+
 ## Why a green ends
 Besides the placement's detectors, each approach has a loop at its stop line, which asks for green
 and holds it until the first gap in the queue that lasts `queue_gap`. That's 2 s unless the approach
@@ -119,8 +132,8 @@ or their green ends with the queue still there. An approach's green goes on whil
 ## What's proved, and what's tested
 **Proved of any file that's accepted,** starting from its decoded JSON:
 - The signal plan has a conflict just where the file has one, with exactly the file's clearance. Its
-  greens, yellows and queue gaps are the file's too. If the file lists its stages, each movement is
-  in just those that name it.
+  greens, yellows, queue gaps and call delays are the file's too. If the file lists its stages, each
+  movement is in just those that name it.
 - Each approach has the file's traffic rate, drivers, yellow and width. The time by which its
   drivers have to be out is the shortest clearance in its row.
 - Each road has the length that the file gives, or else the default, whatever the placements are.
@@ -141,13 +154,17 @@ or their green ends with the queue still there. An approach's green goes on whil
   the run. So it gets no flashing or yellow between two turns that both have it.
 - A pulse extends the green until one extension time after it, even if it came before the green.
   Only another pulse moves that time.
-- A failed detector, a pulse, or a vehicle on the loop at a red leaves its movement with a green or
-  a request for one. Only a green clears a request. The turn passes only to a stage with a waiting
-  movement, and no such stage is passed over.
+- A failed detector leaves its movement with a green or a request for one. Without a `call_delay`, so
+  does a pulse, or a vehicle on the loop at a red.
+- With a `call_delay`, a loop that has been occupied at red for that long without a break does so
+  too. Nothing but that or a failed detector makes a request, and none is backdated.
+- Only a green clears a request. The turn passes only to a stage with a waiting movement, and no such
+  stage is passed over.
 - A request is granted within one turn for each stage, and one more change, even beside a green that
   stays. A stage that's repeated counts each time. A *change* is the plan's longest flashing plus
   its longest clearance or yellow. A *turn* is a change, the longest red and yellow with its maximum
   green, and 0.2 s. That comes to 133.4 s for bundesstrasse.json, and 258.8 s for four_stages.json.
+  A `call_delay` comes before the request, so it's on top of that.
 - All through a run, a movement with a failed detector never goes without a green for longer than
   that and its red and yellow. No other detector ever reports a fault.
 
@@ -174,7 +191,7 @@ no clearance is shorter than its yellow, and the stages keep the rules above.
   positions, the extension times and the crossings' requests.
 - How vehicles move, what the loop sees of them, and that each lane is shown its own signal. So it's
   proved that an approach gets its greens, and only tested that whoever stands first at the line
-  gets over it in the next one.
+  gets over it in the next one, or is seen by the loop all through a `call_delay`.
 - The vehicles' delay, which is compared with each one's time and distance, and the means.
 - That `compare` gives all of its runs the same seed and duration, that a placement's numbers are
   those that it gets alone, and how it ranks them.
