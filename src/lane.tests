@@ -442,6 +442,15 @@ test "a vehicle that comes to the line behind a straggler gets over it in the ne
   expect outcomes.size > 15 and not outcomes.has(false)
 }
 
+// Says whether the first vehicle before the stop line has stopped for the signal.
+fn Lane.is_first_standing(self) -> Bool {
+  for vehicle in @vehicles {
+    if vehicle.distance >= 0.0 { return vehicle.speed == 0.0 and vehicle.is_stopping }
+  }
+
+  false
+}
+
 // This goes by the vehicles, and not by what the loop makes of them.
 test "a vehicle that has stood first at a red for the call_delay has a request" (
   busy: Busy,
@@ -455,9 +464,7 @@ test "a vehicle that has stood first at a red for the call_delay has a request" 
   while controller.signals.now < 900 {
     controller.decide([reading, Reading { has_pulse: true }])
     aspect = controller.signals.aspect(0)
-    first = lane.vehicles.filter(vehicle => vehicle.distance >= 0.0).first()
-    is_standing = first is some(vehicle) and vehicle.speed == 0.0 and vehicle.is_stopping
-    ticks_stood = if is_standing and aspect == :red { ticks_stood + 1 } else { 0 }
+    ticks_stood = if lane.is_first_standing() and aspect == :red { ticks_stood + 1 } else { 0 }
     expect ticks_stood <= call_delay.units or controller.is_requested(0)
 
     reading = lane.step(aspect, controller.signals.now)
