@@ -130,58 +130,59 @@ or their green ends with the queue still there. An approach's green goes on whil
 | `end_of_run` | It was still going when the run stopped |
 
 ## What's proved, and what's tested
-**Proved of any file that's accepted,** starting from its decoded JSON:
-- The signal plan has a conflict just where the file has one, with exactly the file's clearance. Its
-  greens, yellows, queue gaps and call delays are the file's too. If the file lists its stages, each
-  movement is in just those that name it.
-- Each approach has the file's traffic rate, drivers, yellow and width. The time by which its
-  drivers have to be out is the shortest clearance in its row.
+The proofs take the file's table of conflicts as given: nothing checks that it lists every real
+conflict. They don't rule out a crash either.
+
+**Proved of any file that's accepted,** once its JSON has been decoded:
+- The signals use just the file's conflicts, with exactly its clearances, greens, yellows, queue gaps
+  and call delays. If the file lists its stages, each movement is in just those that name it.
+- Each approach has the file's traffic rate, drivers, yellow and width. Its drivers have to be out
+  of the junction by the shortest clearance in its row.
 - Each road has the length that the file gives, or else the default, whatever the placements are.
-  It's at least 50 m longer than its drivers' longest stop and each of its detectors, give or take a
-  nanometer of rounding. The formula for that stop is only tested.
+  It's at least 50 m longer than its drivers' longest stop, and than each of its detectors.
 - Each approach's `max_green` is at least 1 s longer than the highest reaction.
 
-**Proved of the signals,** for any plan, any stages and any detector readings:
+**Proved of the signals,** whatever the stages are and whatever the detectors report:
 - Conflicting movements are never green together, nor is one green during the other's yellow.
-- No green starts before the clearance time after each conflicting green is over, and none is
-  shorter than its minimum. The lamps show each recorded green in full, and its whole yellow.
+- No clearance is shortened, and no green is shorter than its minimum. The lamps show each recorded
+  green in full, and its whole yellow.
 - Every green of a finished run has exactly one recorded reason, which is never replaced.
-- The controller ends a green just when the table and the rules for shared approaches say, and
-  records that reason. The maximum is counted from the oldest request of a waiting movement. How
-  long the loop at the stop line holds a green, and which of a stage's movements go in its turn, are
-  only tested.
+- A green ends just when "Stages" and "Why a green ends" say, and records that reason. Its maximum is
+  counted from its start or the oldest request of a waiting movement, whichever is later. How long
+  the loop at the stop line holds a green is only tested.
 - A shared approach's green ends only as the turn passes to a stage that doesn't have it, or with
   the run. So it gets no flashing or yellow between two turns that both have it.
-- A pulse extends the green until one extension time after it, even if it came before the green.
-  Only another pulse moves that time.
-- A failed detector leaves its movement with a green or a request for one. Without a `call_delay`, so
-  does a pulse, or a vehicle on the loop at a red.
-- With a `call_delay`, a loop that has been occupied at red for that long without a break does so
-  too. Nothing but that or a failed detector makes a request, and none is backdated.
-- Only a green clears a request. The turn passes only to a stage with a waiting movement, and no such
-  stage is passed over.
-- A request is granted within one turn for each stage, and one more change, even beside a green that
-  stays. A stage that's repeated counts each time. A *change* is the plan's longest flashing plus
-  its longest clearance or yellow. A *turn* is a change, the longest red and yellow with its maximum
-  green, and 0.2 s. That comes to 133.4 s for bundesstrasse.json, and 258.8 s for four_stages.json.
-  A `call_delay` comes before the request, so it's on top of that.
-- All through a run, a movement with a failed detector never goes without a green for longer than
-  that and its red and yellow. No other detector ever reports a fault.
+- A pulse extends the green until one extension time after it, up to the maximum. That includes a
+  pulse that came before the green.
+- A failed detector always asks for green. An approach with no `call_delay` also asks at a pulse, or
+  when its loop is occupied at red.
+- An approach with a `call_delay` asks once its loop has been occupied at red for that long without
+  a break, and the request dates from then. Only a failed detector makes it ask sooner.
+- A request stands until it gets a green. The turn passes only to a stage with a waiting movement,
+  and no such stage is passed over. Which of a stage's movements go in its turn is only tested.
+- Every request is granted within the longest wait, which is given below.
+- All through a run, a movement with a failed detector never goes without a green for more than the
+  longest wait and its red and yellow. No other detector ever reports a fault.
+
+The **longest wait** is one turn for each stage in the list, and one more change. That's 133.4 s for
+bundesstrasse.json, and 258.8 s for four_stages.json.
+- A *change* is the longest flashing, plus the longest clearance or yellow.
+- A *turn* is a change, plus the longest maximum green with its red and yellow, plus 0.2 s. A
+  crossing's fixed green counts as its maximum.
+
+That wait is a request's, and not a vehicle's. A `call_delay` comes before it, the red and yellow
+comes after it, and a vehicle that's far back in a queue may need several greens.
 
 **Proved of the traffic:**
 - When vehicles and people come, and who drives each vehicle, depend only on the junction and the
   seed. The placement, the extension time, a failure and the signals can't change them.
 - Every vehicle that has arrived is counted as waiting to enter, on the road or gone.
-- As a lane's vehicles move, there's a pulse just when one passes any of its detectors. Handing that
-  pulse to the controller is only tested.
-- As a lane is shown a yellow, it counts each driver who can neither stop comfortably nor clear the
-  junction, and nobody else. That leaves out those who are over the line, or have already chosen to
-  stop, which a driver on the road can do only while it's comfortable. A comparison's score adds up
-  all of a run's counts. Where a driver would get to by driving on is found by playing the yellow
-  out. That, and the formula for stopping, are only tested, against what the vehicles go on to do.
+- An approach's detectors send a pulse just when a vehicle passes one of them.
+- Each yellow counts the drivers who can neither stop comfortably nor clear the junction, and nobody
+  else. It leaves out those who are over the line or have already chosen to stop, which they can do
+  only while it's comfortable. **Working out how far a driver would get by driving on is only
+  tested,** and so is the formula for a comfortable stop.
 - At a crossing, everyone waits until a steady green, and all of that time is in its delay.
-
-The proofs are about calls that return, so they don't rule out a panic.
 
 **Checked as the file is read:** numbers are in range, each conflict is given in both directions,
 no clearance is shorter than its yellow, and the stages keep the rules above.
@@ -189,10 +190,13 @@ no clearance is shorter than its yellow, and the stages keep the rules above.
 **Only tested:**
 - Decoding the JSON and its defaults, that a valid file is accepted, and reading the detectors'
   positions, the extension times and the crossings' requests.
-- How vehicles move, what the loop sees of them, and that each lane is shown its own signal. So it's
-  proved that an approach gets its greens, and only tested that whoever stands first at the line
-  gets over it in the next one, or is seen by the loop all through a `call_delay`.
-- The vehicles' delay, which is compared with each one's time and distance, and the means.
+- Which stage a movement joins if the file has no `stages`.
+- How vehicles move, what the loop sees of them, that pulses reach the controller, and that each lane
+  is shown its own signal. So it's proved that an approach gets its greens, and only tested that
+  whoever stands first at the line gets over it in the next one, or is seen by the loop all through
+  a `call_delay`.
+- The vehicles' delay, the means, and that every yellow's count of trapped drivers reaches the
+  reports.
 - That `compare` gives all of its runs the same seed and duration, that a placement's numbers are
   those that it gets alone, and how it ranks them.
 - The options, and printing the reports.
