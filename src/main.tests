@@ -770,3 +770,41 @@ test "a call_delay that's out of range is refused" with scenarios {
       == refusal("j.json: approaches: north: call_delay: must be 0 to 120")
   })
 }
+
+const run_near = "run j.json --placement near --extension 2.5"
+
+// Takes the crossing out of the other rows of the table, and puts this in place of its own row.
+fn walk_with_row(row: Str) -> List<(Text, Text)> {
+  [(`, "walk": 7`, ""), (`, "walk": 6`, ""), (",\n    \"walk\":  \{\"east\": 9, \"west\": 9}", row)]
+}
+
+test "a movement that the table of conflicts leaves out is refused" with scenarios {
+  with_tool(() => {
+    expect run_changed("{run_near} --duration 200s --greens", walk_with_row(""))
+      == refusal("j.json: clearances: there's no row for walk")
+  })
+}
+
+test "a movement with an empty row conflicts with nothing" with scenarios {
+  greens = """
+    movement,start,end,reason,trapped
+    east,26.0,51.4,gap,0
+    west,27.6,51.4,gap,0
+    north,57.4,66.7,gap,0
+    east,72.7,107.6,gap,0
+    west,72.7,107.6,gap,0
+    walk,90.1,100.1,walk_time,0
+    north,113.6,131.3,gap,0
+    walk,127.3,137.3,walk_time,0
+    east,137.3,173.4,gap,0
+    west,137.3,173.4,gap,0
+    north,179.4,190.8,gap,0
+    east,196.8,208.8,end_of_run,0
+    west,196.8,208.8,end_of_run,0
+
+    """
+  with_tool(() => {
+    expect run_changed("{run_near} --duration 200s --greens", walk_with_row(`, "walk": {}`))
+      == CommandResult { stdout: greens }
+  })
+}
