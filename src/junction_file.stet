@@ -215,6 +215,11 @@ pub fn parse(source: [u8]) -> Junction {
       and written.has_stages_of(result.plan, named)
   }
 
+  // No movement is taken to conflict with nothing just because the table forgot it.
+  claim if succeeds and json.decode_strict<File>(source) returns written {
+    every movement in result.movements { written.clearances.has(movement.name) }
+  }
+
   // Each approach's drivers, and the deadlines that they're judged by, are the file's own too.
   claim if succeeds and json.decode_strict<File>(source) returns written {
     every at, entry in written.approaches { written.has_road_of(entry, result.movements[at]) }

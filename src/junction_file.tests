@@ -285,6 +285,24 @@ test "an unsafe table of conflicts is refused" {
     == "clearances: no movement is named south"
 }
 
+// The rows that are kept may still name a movement whose own row is gone.
+test "a table is refused just if it lacks a row, and the message names every one that it lacks" (
+  has_row: [Bool; 4],
+  has_conflicts: Bool,
+  has_stages: Bool,
+) {
+  var file = json.decode_strict<File>(example), left_out = List<Text>()
+  if has_stages { file.stages = [["east", "west"], ["north", "walk"]] }
+  for at, name in ["east", "west", "north", "walk"] {
+    if not has_conflicts { file.clearances[name] = Map() }
+    if not has_row[at] { left_out.push(name) }
+  }
+
+  file.clearances.retain((name, _) => not left_out.has(name))
+  refusal = "clearances: there's no row for {left_out.join(" or ")}"
+  expect verdict(file) == if left_out.is_empty() { "accepted" } else { refusal }
+}
+
 test "a clearance is never rounded, or replaced by a second one" {
   expect complaint(`"walk": 7`, `"walk": 7.04`)
     == "clearances.east.walk: must have at most 1 digits after the point"
