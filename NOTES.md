@@ -23,6 +23,7 @@ None.
 11. A vehicle that only passes a placement's detector never stops the main road for an approach with
     a `call_delay`.
 12. Once a vehicle has stood on the loop at red for the `call_delay`, its approach has a request.
+13. No file is accepted unless its table of conflicts has a row for every movement.
 
 ## Other rules that a user would notice
 - A driver has cleared the junction if they're over the stop line before red, and out of the far
@@ -39,9 +40,9 @@ None.
 - The loop can't tell who is on it. Vehicles that follow each other over it with no break count as
   one wait, and one that's still driving over it at red asks if the `call_delay` is short enough.
 - A `call_delay` of `null` counts as left out.
-- A placement may leave an approach out, which then has only its loop at the stop line. A movement
-  that the table of conflicts leaves out conflicts with nothing, and so goes with the first stage
-  unless the file has `stages`.
+- A placement may leave an approach out, which then has only its loop at the stop line.
+- Movements that have no row in `clearances` are all named together, ahead of any unknown name or
+  one-way conflict in that table, and of any fault in what `stages` lists.
 - A stage's approaches end together, at a gap on all that don't stay, unless one that isn't shared
   reaches its own maximum first. One that reaches it with no traffic of its own records `gap`.
 - A movement whose turn has come holds the stage until it's granted its green, even if the next

@@ -58,7 +58,7 @@ Times are in seconds, to a tenth. A range is written `{"low": 55, "high": 85}`.
 |-|-|
 | `approaches` | One for each lane: `name`, vehicles `per_hour`, a range of `speed_kmh`, `junction_width_m` from the stop line to the far side, `min_green`, `max_green` and `yellow`. Optionally, `length_m`, `queue_gap` and `call_delay` |
 | `crossings` | Optional. Each has a `name` and a fixed `green`, with random requests `per_hour`, listed ones in `requests_at`, or both |
-| `clearances` | The table of conflicts. `"east": {"north": 6}` keeps 6 s between the end of east's green and the start of north's, yellow included. Give both directions |
+| `clearances` | The table of conflicts. `"east": {"north": 6}` keeps 6 s between the end of east's green and the start of north's, yellow included. Give both directions. Every approach and crossing needs a row, and `"walk": {}` says that it conflicts with nothing |
 | `stages` | Optional. The stages in the order of their turns, each a list of movements. Without it, each movement joins the first stage in which it conflicts with nothing |
 | `placements` | For each named placement, each approach's detectors, in meters before the stop line |
 | `extensions` | The times to try, by which each pulse extends the green |
@@ -134,6 +134,7 @@ The proofs take the file's table of conflicts as given: nothing checks that it l
 conflict. They don't rule out a crash either.
 
 **Proved of any file that's accepted,** once its JSON has been decoded:
+- Its table of conflicts has a row for every approach and crossing.
 - The signals use just the file's conflicts, with exactly its clearances, greens, yellows, queue gaps
   and call delays. If the file lists its stages, each movement is in just those that name it.
 - Each approach has the file's traffic rate, drivers, yellow and width. Its drivers have to be out

@@ -253,6 +253,11 @@ pub fn parse(source: [u8]) -> Junction {
   }
 
   names = file.movement_names()
+  left_out = names.filter(name => not file.clearances.has(name))
+  if not left_out.is_empty() {
+    fail invalid("clearances: there's no row for {left_out.join(" or ")}")
+  }
+
   plan = file.plan(names)
   placements = file.read_placements(names)
 

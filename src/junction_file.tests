@@ -390,13 +390,13 @@ test "any file that keeps the rules is accepted" (
   yellows = approaches.map(entry => (Text(entry.name), Interval(entry.yellow)))
     + crossings.map(entry => (Text(entry.name), Interval(0)))
 
-  var clearances = Map<Text, Map<Text, Interval>>()
+  var clearances = Map.of(yellows, ((name, _)) => (name, Map<Text, Interval>()))
   for (a, b, there, back) in conflicts {
     (first, first_yellow) = yellows[Int(a) % yellows.size]
     (second, second_yellow) = yellows[Int(b) % yellows.size]
     if first == second { continue }
-    clearances.get_or_insert(first, Map()).put(second, max(there, first_yellow))
-    clearances.get_or_insert(second, Map()).put(first, max(back, second_yellow))
+    clearances[first].put(second, max(there, first_yellow))
+    clearances[second].put(first, max(back, second_yellow))
   }
 
   var file = File {
