@@ -808,3 +808,31 @@ test "a movement with an empty row conflicts with nothing" with scenarios {
       == CommandResult { stdout: greens }
   })
 }
+
+test "a comparison shows the vehicles that an overloaded road leaves unfinished" with scenarios {
+  changes: List<(Text, Text)> = [
+    (`"per_hour": 140`, `"per_hour": 700`),
+    (`"near": {"east": [40], "west": [40], "north": [25]},`, ""),
+    (`"far":  {"east": [190], "west": [190], "north": [110]},`, ""),
+    ("[1.5, 2.5, 4]", "[1.5, 4]"),
+  ]
+  tables = """
+    Every run meets the same 1,646 vehicles.
+
+    With all detectors working
+    Placement  Extension (s)  Trapped  Delay (s)  Crossing wait (s)  Max-outs  Unfinished
+    pair                 4.0        0       67.0               26.6        60          53  *
+    pair                 1.5        3       29.0               37.0        50          26  *
+
+    * No other row is better on trapped drivers or on delay without being worse on the other.
+
+    With a failed detector on one movement: trapped / delay (s) / unfinished
+    Placement  Extension (s)             east             west           north            walk
+    pair                 4.0  0 / 226.1 / 198  0 / 226.1 / 198  0 / 67.1 /  53  0 / 67.1 /  53
+    pair                 1.5  0 / 226.1 / 198  0 / 226.1 / 198  1 / 27.2 /  21  4 / 28.9 /  26
+
+    """
+  with_tool(() => {
+    expect run_changed("compare j.json --duration 1h", changes) == CommandResult { stdout: tables }
+  })
+}
