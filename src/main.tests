@@ -836,3 +836,42 @@ test "a comparison shows the vehicles that an overloaded road leaves unfinished"
     expect run_changed("compare j.json --duration 1h", changes) == CommandResult { stdout: tables }
   })
 }
+
+type PerHour = Int where 0 <= it <= 3600
+
+// This reads both commands' reports as a user would. The crossing is busy, so that people are often
+// left waiting too.
+test "each run of a comparison has the sums of what `run` shows for the approaches" (
+  east: PerHour,
+  north: PerHour,
+  seed: u8,
+) with scenarios {
+  // The drawn rates have no space before them, so that a later change can't match one.
+  changes: List<(Text, Text)> = [
+    (`"per_hour": 520,`, "\"per_hour\":{east},"),
+    (`"per_hour": 140,`, "\"per_hour\":{north},"),
+    (`"per_hour": 20,`, `"per_hour": 600,`),
+    ("[1.5, 2.5, 4]", "[2.5]"),
+  ]
+  options = "j.json --duration 2m --seed {seed}"
+  with_tool(() => {
+    compared = run_changed("compare {options} --csv", changes).stdout
+    rows = compared.lines().map(line => line.split(',').list())
+    expect rows.size == 16
+    for row in rows[1..] {
+      failure = if row[2].is_empty() { "" } else { "--failed {row[2]}" }
+      summary = run_command("run {options} --placement {row[0]} --extension 2.5 {failure}").stdout
+      table = summary.lines().map(line => line.words().list())
+      for (field, heading) in [
+        ("vehicles", "Arrived"),
+        ("trapped", "Trapped"),
+        ("unfinished", "Unfinished"),
+      ] {
+        expect rows[0].find(field) is some(at)
+          and table[0].find(heading) is some(column)
+          and row[at].to_int()
+            == table[1..4].sum(cells => cells[column].to_int() else panic("a count"))
+      }
+    }
+  })
+}
