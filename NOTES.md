@@ -24,6 +24,7 @@ None.
     a `call_delay`.
 12. Once a vehicle has stood on the loop at red for the `call_delay`, its approach has a request.
 13. No file is accepted unless its table of conflicts has a row for every movement.
+14. `compare` shows the same unfinished vehicles as `run`.
 
 ## Other rules that a user would notice
 - A driver has cleared the junction if they're over the stop line before red, and out of the far

@@ -12,34 +12,38 @@ clear the junction.
 Every run meets the same 8,867 vehicles.
 
 With all detectors working
-Placement  Extension (s)  Trapped  Delay (s)  Crossing wait (s)  Max-outs
-pair                 4.0        0        9.1               29.6        47  *
-pair                 2.5        1        9.6               28.6         8
-far                  4.0        2        9.8               26.3         2
-far                  2.5       10       10.5               25.9         1
-pair                 1.5       15       11.1               25.1         2
-near                 2.5       16       11.0               22.9         1
-near                 4.0       19       11.2               27.1         7
-near                 1.5       21       11.2               22.2         0
-far                  1.5       26       11.2               23.9         1
+Placement  Extension (s)  Trapped  Delay (s)  Crossing wait (s)  Max-outs  Unfinished
+pair                 4.0        0        9.1               29.6        47          19  *
+pair                 2.5        1        9.6               28.6         8          19
+far                  4.0        2        9.8               26.3         2          19
+far                  2.5       10       10.5               25.9         1          19
+pair                 1.5       15       11.1               25.1         2          23
+near                 2.5       16       11.0               22.9         1          19
+near                 4.0       19       11.2               27.1         7          20
+near                 1.5       21       11.2               22.2         0          19
+far                  1.5       26       11.2               23.9         1          20
 
 * No other row is better on trapped drivers or on delay without being worse on the other.
 
-With a failed detector on one movement: trapped / delay (s)
-Placement  Extension (s)       east       west      north       walk
-pair                 4.0   8 / 10.7   8 / 10.7   5 / 14.1   5 / 10.8
-pair                 2.5   8 / 10.7   8 / 10.7   3 / 15.3   2 / 11.8
-far                  4.0  12 / 10.7  12 / 10.7   4 / 15.8   4 / 12.0
-far                  2.5  14 / 10.7  14 / 10.7  12 / 16.9  10 / 13.3
-pair                 1.5  14 / 10.7  14 / 10.7   9 / 17.2  22 / 13.4
-near                 2.5  15 / 10.7  15 / 10.7  17 / 17.4  36 / 13.7
-near                 4.0  11 / 10.7  11 / 10.7  21 / 17.1  25 / 13.3
-near                 1.5  13 / 10.8  13 / 10.8  15 / 17.7  35 / 13.9
-far                  1.5  14 / 10.7  14 / 10.7  17 / 17.5  18 / 13.8
+With a failed detector on one movement: trapped / delay (s) / unfinished
+Placement  Extension (s)             east             west            north             walk
+pair                 4.0   8 / 10.7 /  19   8 / 10.7 /  19   5 / 14.1 /  19   5 / 10.8 /  24
+pair                 2.5   8 / 10.7 /  19   8 / 10.7 /  19   3 / 15.3 /  20   2 / 11.8 /  23
+far                  4.0  12 / 10.7 /  19  12 / 10.7 /  19   4 / 15.8 /  27   4 / 12.0 /  23
+far                  2.5  14 / 10.7 /  19  14 / 10.7 /  19  12 / 16.9 /  19  10 / 13.3 /  20
+pair                 1.5  14 / 10.7 /  19  14 / 10.7 /  19   9 / 17.2 /  20  22 / 13.4 /  24
+near                 2.5  15 / 10.7 /  19  15 / 10.7 /  19  17 / 17.4 /  27  36 / 13.7 /  24
+near                 4.0  11 / 10.7 /  19  11 / 10.7 /  19  21 / 17.1 /  24  25 / 13.3 /  24
+near                 1.5  13 / 10.8 /  19  13 / 10.8 /  19  15 / 17.7 /  26  35 / 13.9 /  24
+far                  1.5  14 / 10.7 /  19  14 / 10.7 /  19  17 / 17.5 /  20  18 / 13.8 /  19
 ```
 
 Each run simulates 8 hours, or as long as `--duration 24h` says. A count of n trapped drivers varies
 by about √n with the traffic, so settle a close call with a longer run, or another `--seed`.
+
+*Unfinished* vehicles were still on an approach, or waiting to get onto it, when the run stopped.
+There are usually a few, but **a count that grows with `--duration` means an overloaded road.** It
+doesn't affect the order or the stars, so check it before you trust a star.
 
     ./greenend compare examples/bundesstrasse.json --duration 24h --seed 2 --csv
     ./greenend run examples/bundesstrasse.json --placement pair --extension 2.5 --failed north
@@ -198,6 +202,7 @@ no clearance is shorter than its yellow, and the stages keep the rules above.
   a `call_delay`.
 - The vehicles' delay, the means, and that every yellow's count of trapped drivers reaches the
   reports.
+- That `compare` shows the sum of the unfinished vehicles that `run` shows for the approaches.
 - That `compare` gives all of its runs the same seed and duration, that a placement's numbers are
   those that it gets alone, and how it ranks them.
 - The options, and printing the reports.

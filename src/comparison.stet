@@ -11,7 +11,8 @@ pub data Score {
   trapped: Int,
   vehicle_delay: Seconds?,
   pedestrian_delay: Seconds?,
-  max_outs: Int,  // Greens that were ended while traffic was still extending them.
+  max_outs: Int,    // Greens that were ended while traffic was still extending them.
+  unfinished: Int,  // Vehicles that were still on the road, or waiting, when the run stopped.
 }
 
 pub data Candidate {
@@ -55,6 +56,10 @@ fn score(outcome: Outcome) -> Score {
     if tally.kind == :approach { tally.trapped.values().sum() } else { 0 }
   })
 
+  // So is every unfinished vehicle, and nobody who's waiting at a crossing.
+  claim result.unfinished
+    == outcome.tallies.sum(tally => if tally.kind == :approach { tally.unfinished } else { 0 })
+
   approaches = outcome.tallies.filter(tally => tally.kind == :approach)
   Score {
     vehicles: approaches.sum(tally => tally.arrived),
@@ -62,6 +67,7 @@ fn score(outcome: Outcome) -> Score {
     vehicle_delay: mean_delay(approaches),
     pedestrian_delay: mean_delay(outcome.tallies.filter(tally => tally.kind == :crossing)),
     max_outs: outcome.signals.greens.count(green => green.ending?.reason == :max_green),
+    unfinished: approaches.sum(tally => tally.unfinished),
   }
 }
 

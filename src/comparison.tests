@@ -11,6 +11,7 @@ fn candidate(trapped: Int, delay: Seconds) -> Candidate {
     vehicle_delay: delay,
     pedestrian_delay: none,
     max_outs: 0,
+    unfinished: 0,
   }
 
   Candidate { placement: "any", extension: 2, working, failed: [] }
@@ -22,8 +23,14 @@ test "a candidate is beaten only by one that's no worse on either count" {
 }
 
 test "a score has all of the approaches, and keeps people's waits apart" {
-  expect score(busy_minute())
-    == Score { vehicles: 100, trapped: 6, vehicle_delay: 75.6, pedestrian_delay: 25, max_outs: 1 }
+  expect score(busy_minute()) == Score {
+    vehicles: 100,
+    trapped: 6,
+    vehicle_delay: 75.6,
+    pedestrian_delay: 25,
+    max_outs: 1,
+    unfinished: 43,
+  }
 }
 
 test "each score is that of its own trial, run alone" {

@@ -13,14 +13,17 @@ pub fn text(junction: Junction, candidates: [Candidate]) -> Text {
     {working_table(candidates)}
     * No other row is better on trapped drivers or on delay without being worse on the other.
 
-    With a failed detector on one movement: trapped / delay (s)
+    With a failed detector on one movement: trapped / delay (s) / unfinished
     {failed_table(junction, candidates)}
     """
 }
 
 fn working_table(candidates: [Candidate]) -> Text {
   var rows: List<List<Text>> = [
-    ["Placement", "Extension (s)", "Trapped", "Delay (s)", "Crossing wait (s)", "Max-outs"],
+    [
+      "Placement", "Extension (s)", "Trapped", "Delay (s)", "Crossing wait (s)", "Max-outs",
+      "Unfinished",
+    ],
   ]
   for candidate in candidates {
     score = candidate.working
@@ -31,6 +34,7 @@ fn working_table(candidates: [Candidate]) -> Text {
       delay_cell(score.vehicle_delay),
       delay_cell(score.pedestrian_delay),
       "{score.max_outs}",
+      "{score.unfinished}",
     ]
     if candidate.is_unbeaten(candidates) { row.push("*") }
     rows.push(row)
@@ -45,7 +49,9 @@ fn failed_table(junction: Junction, candidates: [Candidate]) -> Text {
   for candidate in candidates {
     var row: List<Text> = [candidate.placement, "{candidate.extension}"]
     for score in candidate.failed {
-      row.push("{score.trapped} / {delay_cell(score.vehicle_delay).pad_start(4)}")
+      delay = delay_cell(score.vehicle_delay).pad_start(4)
+      unfinished = "{score.unfinished}".pad_start(3)
+      row.push("{score.trapped} / {delay} / {unfinished}")
     }
 
     rows.push(row)
@@ -59,6 +65,7 @@ pub fn as_csv(junction: Junction, candidates: [Candidate]) -> Text {
   var out = csv.Writer.for_people(',', line_ending: :lf)
   out.write_row([
     "placement", "extension", "failed", "vehicles", "trapped", "delay", "crossing_wait", "max_outs",
+    "unfinished",
   ])
   for candidate in candidates {
     out.write_row(csv_row(candidate, "", candidate.working))
@@ -80,5 +87,6 @@ fn csv_row(candidate: Candidate, failed: Str, score: Score) -> List<Text> {
     delay_cell(score.vehicle_delay, missing: ""),
     delay_cell(score.pedestrian_delay, missing: ""),
     "{score.max_outs}",
+    "{score.unfinished}",
   ]
 }

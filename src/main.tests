@@ -72,24 +72,24 @@ test "a comparison" with scenarios {
         Every run meets the same 0 vehicles.
 
         With all detectors working
-        Placement  Extension (s)  Trapped  Delay (s)  Crossing wait (s)  Max-outs
-        none                 2.0        0          -                0.1         0  *
+        Placement  Extension (s)  Trapped  Delay (s)  Crossing wait (s)  Max-outs  Unfinished
+        none                 2.0        0          -                0.1         0           0  *
 
         * No other row is better on trapped drivers or on delay without being worse on the other.
 
-        With a failed detector on one movement: trapped / delay (s)
-        Placement  Extension (s)      road      walk
-        none                 2.0  0 /    -  0 /    -
+        With a failed detector on one movement: trapped / delay (s) / unfinished
+        Placement  Extension (s)            road            walk
+        none                 2.0  0 /    - /   0  0 /    - /   0
 
         """,
     }
 
     expect run_command("compare deserted.json --duration 100s --csv") == CommandResult {
       stdout: """
-        placement,extension,failed,vehicles,trapped,delay,crossing_wait,max_outs
-        none,2.0,,0,0,,0.1,0
-        none,2.0,road,0,0,,19.1,0
-        none,2.0,walk,0,0,,0.0,0
+        placement,extension,failed,vehicles,trapped,delay,crossing_wait,max_outs,unfinished
+        none,2.0,,0,0,,0.1,0,0
+        none,2.0,road,0,0,,19.1,0,0
+        none,2.0,walk,0,0,,0.0,0,0
 
         """,
     }
@@ -555,21 +555,21 @@ test "a comparison uses the junction's own stages" with scenarios {
     ("[2, 2.5, 3, 4]", "[2.5]"),
   ]
   rows = """
-    placement,extension,failed,vehicles,trapped,delay,crossing_wait,max_outs
-    pair,2.5,,424,2,19.4,34.0,4
-    pair,2.5,W,424,0,23.9,24.4,2
-    pair,2.5,E,424,3,22.1,53.7,1
-    pair,2.5,W-left,424,1,20.9,38.6,8
-    pair,2.5,S-left,424,2,22.7,40.9,4
-    pair,2.5,S-right,424,2,19.3,39.5,2
-    pair,2.5,side-walk,424,0,22.0,44.8,6
-    near,2.5,,424,2,20.0,29.6,2
-    near,2.5,W,424,0,25.2,24.5,2
-    near,2.5,E,424,0,22.5,55.4,3
-    near,2.5,W-left,424,1,21.9,30.4,4
-    near,2.5,S-left,424,1,23.1,43.0,3
-    near,2.5,S-right,424,1,20.4,31.7,2
-    near,2.5,side-walk,424,1,20.0,41.9,5
+    placement,extension,failed,vehicles,trapped,delay,crossing_wait,max_outs,unfinished
+    pair,2.5,,424,2,19.4,34.0,4,17
+    pair,2.5,W,424,0,23.9,24.4,2,26
+    pair,2.5,E,424,3,22.1,53.7,1,24
+    pair,2.5,W-left,424,1,20.9,38.6,8,22
+    pair,2.5,S-left,424,2,22.7,40.9,4,23
+    pair,2.5,S-right,424,2,19.3,39.5,2,15
+    pair,2.5,side-walk,424,0,22.0,44.8,6,17
+    near,2.5,,424,2,20.0,29.6,2,17
+    near,2.5,W,424,0,25.2,24.5,2,26
+    near,2.5,E,424,0,22.5,55.4,3,17
+    near,2.5,W-left,424,1,21.9,30.4,4,22
+    near,2.5,S-left,424,1,23.1,43.0,3,21
+    near,2.5,S-right,424,1,20.4,31.7,2,16
+    near,2.5,side-walk,424,1,20.0,41.9,5,22
 
     """
   with_tool(() => {
