@@ -875,3 +875,29 @@ test "each run of a comparison has the sums of what `run` shows for the approach
     }
   })
 }
+
+// At north's yellow at 5,980.8 s, a driver is 5 m over the line, and has 30 m to go in 6 s.
+test "a slow driver who's over the line, and won't be out in time, is trapped" with scenarios {
+  changes: List<(Text, Text)> = [
+    (`"low": 40, "high": 56`, `"low": 15, "high": 25`),
+    (`"junction_width_m": 16`, `"junction_width_m": 30`),
+  ]
+  summary = """
+    Movement  Stage  Greens  Arrived  Unfinished  Trapped  Delay (s)
+    east          1     139     1081           5        2       11.1
+    west          1     139      833           3        2        9.7
+    north         2     138      272           3        4       17.2
+    walk          2      26       32           1        -       19.6
+
+    Ended by        Greens  Trapped
+    gap                412        8
+    max_green            2        0
+    detector_fault       0        0
+    walk_time           26        0
+    end_of_run           2        0
+
+    """
+  with_tool(() => {
+    expect run_changed("{run_near} --duration 2h", changes) == CommandResult { stdout: summary }
+  })
+}
