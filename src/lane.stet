@@ -98,9 +98,9 @@ pub fn Lane.new(road: Road, take detectors: List<F64>, take rng: random.Rng) -> 
   Lane { road, seed: proof_only(seed), detectors, arrival_rng: rng, driver_rng, next_driver }
 }
 
+// This holds on either side of the stop line. Whoever is over it has no room left to stop.
 spec fn is_caught(vehicle: Vehicle, outlook: Outlook, junction_width: F64) -> Bool {
-  vehicle.distance >= 0.0
-    and not vehicle.is_stopping
+  not vehicle.is_stopping
     and has_no_good_choice(vehicle.driver, vehicle.distance, vehicle.speed, outlook, junction_width)
 }
 

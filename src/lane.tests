@@ -132,12 +132,24 @@ test "a driver who's held up by a slower one is trapped too" {
   expect lane.trapped.values() == [1]
 }
 
-test "a driver who's over the line isn't trapped, even if they won't be out in time" {
-  distance = each(-20.0, -9.0, -0.1, 0.0)
+// The clearance of 7 s covers 140 m, and the vehicle's rear is out 155 m past the line.
+test "a driver who's over the line is trapped just if they won't be out in time" {
+  distance = each(-149.0, -20.0, -15.1, -14.9, -9.0, -0.1, 0.0)
+  has_conflict = each(true, false)
   var lane = lone(steady, distance)
-  lane.road.deadlines.junction_width = 200.0
+  lane.road.deadlines.junction_width = 150.0
+  if not has_conflict { lane.road.deadlines.clearance = none }
   _ = lane.step(:yellow, 0)
-  expect lane.trapped.values() == [if distance == 0.0 { 1 } else { 0 }]
+  expect lane.trapped.values() == [if has_conflict and distance > -15.0 { 1 } else { 0 }]
+}
+
+test "however wide the junction, a driver is followed only to 150 m past the line" {
+  (distance, trapped) = each((-147.9, 1), (-148.1, 0))
+  var lane = lone(steady, distance)
+  lane.road.deadlines.junction_width = 2000.0
+  _ = lane.step(:green, 0)  // This takes them 2 m further.
+  _ = lane.step(:yellow, 0.1)
+  expect lane.trapped.values() == [trapped]
 }
 
 test "heeding the flashing green keeps a driver out of the trap" {
@@ -292,9 +304,10 @@ test "in any traffic, a yellow traps just those who can't stop and then don't cl
     end = start + 40
     _ = lane.show(:green, start, end - flashing) + lane.show(:flashing_green, end - flashing, end)
     cannot_stop = lane.numbers_where(vehicle => {
-      vehicle.distance >= 0.0
-        and not vehicle.is_stopping
-        and not vehicle.driver.can_stop(vehicle.distance, vehicle.speed)
+      is_over_the_line = vehicle.distance < 0.0
+      is_over_the_line
+        or (not vehicle.is_stopping
+          and not vehicle.driver.can_stop(vehicle.distance, vehicle.speed))
     })
 
     _ = lane.show(:yellow, end, end + yellow)
