@@ -10,7 +10,7 @@ None.
 4. A failed detector is a standing request, so its approach still gets served. It asks at once, even
    if the approach has a `call_delay`.
 5. A driver counts as trapped only if they can neither stop comfortably nor clear the junction, and
-   every such driver counts.
+   every such driver on the road counts, on either side of the stop line.
 6. A comparison is fair: every run meets the same traffic, and no waiting vehicle is left out of
    the delay.
 7. Adding or removing a placement never changes another placement's numbers.
@@ -66,8 +66,8 @@ None.
 - A driver who can't stop comfortably drives on, even through the red. Whether they can clear the
   junction allows for speeding up to their own cruising speed, and for being held up by the vehicle
   ahead.
-- A driver who is over the stop line, or has already chosen to stop at the flashing green, isn't
-  trapped.
+- A driver who has already chosen to stop at the flashing green isn't trapped. One who's slow enough
+  to be caught by two yellows counts at each.
 - Delay is the mean time lost against each driver's cruising speed, until 150 m past the stop line.
   It includes the time lost so far by those who are unfinished when the run stops.
 - People start to cross only on steady green. Their wait is shown apart from the vehicles' delay, and

@@ -52,6 +52,10 @@ doesn't affect the order or the stars, so check it before you trust a star.
 `run` shows one run by movement, and why its greens ended. `--greens` lists each green instead. The
 exit code is 2 for a bad file or option, and 3 if the output couldn't be written.
 
+A driver who's already over the stop line at the yellow is trapped too, unless they'll be out of the
+far side before any conflicting green may begin. **Vehicles are followed only to 150 m past the
+line,** so one that's further on by then isn't counted, however wide the junction is.
+
 A failed detector reports its own fault. **One that fails silently isn't simulated.**
 
 ## The junction's file
@@ -183,10 +187,11 @@ comes after it, and a vehicle that's far back in a queue may need several greens
   seed. The placement, the extension time, a failure and the signals can't change them.
 - Every vehicle that has arrived is counted as waiting to enter, on the road or gone.
 - An approach's detectors send a pulse just when a vehicle passes one of them.
-- Each yellow counts the drivers who can neither stop comfortably nor clear the junction, and nobody
-  else. It leaves out those who are over the line or have already chosen to stop, which they can do
-  only while it's comfortable. **Working out how far a driver would get by driving on is only
-  tested,** and so is the formula for a comfortable stop.
+- Each yellow counts the drivers on the road who can neither stop comfortably nor clear the junction,
+  on either side of the stop line, and nobody else. It leaves out those who have already chosen to
+  stop, which they can do only while it's comfortable. **Working out how far a driver would get by
+  driving on is only tested.** So are the formula for a comfortable stop, that nobody who has chosen
+  to stop goes over the line, and that a vehicle stays on the road until 150 m past it.
 - At a crossing, everyone waits until a steady green, and all of that time is in its delay.
 
 **Checked as the file is read:** numbers are in range, each conflict is given in both directions,

@@ -14,7 +14,7 @@ const queue_spacing = vehicle_length + 2.0
 const loop_length = 8.0
 
 // Vehicles are followed this far past the stop line, so that their delay includes speeding up
-// again.
+// again. A yellow can't count anyone who's further on.
 const run_out = 150.0
 
 // Anything slower is a standstill. Without it, a vehicle would creep toward the line forever.
@@ -160,8 +160,7 @@ fn Lane.count_trapped(self) -> Int {
   width = @road.deadlines.junction_width
   var count = 0
   for at, vehicle in @vehicles {
-    if vehicle.distance >= 0.0
-        and not vehicle.is_stopping
+    if not vehicle.is_stopping
         and vehicle.driver.is_trapped(vehicle.distance, vehicle.speed, outlooks[at], width) {
       count += 1
     }

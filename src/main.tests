@@ -381,7 +381,7 @@ test "a loop's gap is counted from the start of the green, however long red and 
     w,137.4,137.9,walk_time,0
     w,138.7,139.2,walk_time,0
     w,145.0,145.5,walk_time,0
-    a,149.9,176.4,gap,0
+    a,149.9,176.4,gap,1
     w,178.4,178.9,walk_time,0
     w,180.3,180.8,walk_time,0
     w,184.1,184.6,walk_time,0
@@ -394,7 +394,7 @@ test "a loop's gap is counted from the start of the green, however long red and 
     w,245.8,246.3,walk_time,0
     a,250.3,254.3,max_green,1
     w,256.3,256.8,walk_time,0
-    a,260.8,269.4,gap,0
+    a,260.8,269.4,gap,1
     w,271.4,271.9,walk_time,0
     a,275.9,280.3,max_green,1
     w,282.3,282.8,walk_time,0
