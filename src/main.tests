@@ -901,3 +901,30 @@ test "a slow driver who's over the line, and won't be out in time, is trapped" w
     expect run_changed("{run_near} --duration 2h", changes) == CommandResult { stdout: summary }
   })
 }
+
+fn given_twice(option: Str) -> CommandResult { refusal("{option} was given twice (see --help)") }
+
+test "a second value for an option is refused" with scenarios {
+  run = "run b1.json --placement near --extension 2.5 --duration 60s"
+  with_tool(() => {
+    expect run_command("{run} --failed east --failed north") == given_twice("--failed")
+    expect run_command("{run} --placement far") == given_twice("--placement")
+    expect run_command("--seed 1 compare b1.json --duration 60s --seed 2") == given_twice("--seed")
+  })
+}
+
+test "an option that takes a value is refused twice even with the same one, but a flag isn't"
+    with scenarios {
+  options: List<Text> = [
+    "--placement near", "--extension 2.5", "--failed east", "--duration 60s", "--seed 1",
+  ]
+  run = "run b1.json {options.join(" ")} --greens"
+  with_tool(() => {
+    for option in options {
+      expect run_command("{run} {option}") == given_twice(option.cut(' ').0)
+      expect run_command("{run} {option.replace(" ", "=")}") == given_twice(option.cut(' ').0)
+    }
+
+    expect run_command("{run} --greens") == CommandResult { stdout: run_command(run).stdout }
+  })
+}
