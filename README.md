@@ -50,7 +50,8 @@ doesn't affect the order or the stars, so check it before you trust a star.
     ./greenend run examples/bundesstrasse.json --placement far --extension 4 --greens
 
 `run` shows one run by movement, and why its greens ended. `--greens` lists each green instead. The
-exit code is 2 for a bad file or option, and 3 if the output couldn't be written.
+exit code is 2 for a bad file or option, and 3 if the output couldn't be written. An option
+that takes a value is refused if it's given twice, so a run has at most one failed detector.
 
 A driver who's already over the stop line at the yellow is trapped too, unless they'll be out of the
 far side before any conflicting green may begin. **Vehicles are followed only to 150 m past the

@@ -86,7 +86,7 @@ fn output(options: Options) -> Text {
 }
 
 fn main() -> u8 {
-  options = cli.read<Options>("greenend") catch e { return cli.report(e) }
+  options = cli.read<Options>("greenend", reject_repeats: true) catch e { return cli.report(e) }
   text = output(options) catch e {
     return io.report(2, "greenend: {system.unquoted_line(e.message)}")
   }
