@@ -928,3 +928,40 @@ test "an option that takes a value is refused twice even with the same one, but 
     expect run_command("{run} --greens") == CommandResult { stdout: run_command(run).stdout }
   })
 }
+
+test "an approach with a call_delay goes with its stage in a run's first turn too" with scenarios {
+  changes: List<(Text, Text)> = [
+    delaying("west", "120"),
+    (`"per_hour": 140`, `"per_hour": 5`),
+    (`"per_hour": 20, "requests_at": [90, 600]`, `"per_hour": 0, "requests_at": []`),
+  ]
+  greens = """
+    movement,start,end,reason,trapped
+    east,26.0,304.0,end_of_run,0
+    west,26.0,304.0,end_of_run,0
+
+    """
+  with_tool(() => {
+    expect run_changed("{run_near} --duration 300s --greens", changes)
+      == CommandResult { stdout: greens }
+  })
+}
+
+test "a failed detector's first turn takes along its own stage's call_delay, and no other's"
+    with scenarios {
+  changes = [delaying("west", "20"), delaying("north", "20")]
+  greens = """
+    movement,start,end,reason,trapped
+    east,2.0,118.4,detector_fault,0
+    west,2.0,118.4,gap,0
+    north,124.4,142.5,gap,0
+    walk,125.4,135.4,walk_time,0
+    east,148.5,204.0,end_of_run,0
+    west,148.5,204.0,end_of_run,0
+
+    """
+  with_tool(() => {
+    expect run_changed("{run_near} --duration 200s --failed east --greens", changes)
+      == CommandResult { stdout: greens }
+  })
+}
