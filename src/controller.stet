@@ -135,6 +135,23 @@ spec fn Controller.has_been_occupied_for(self, movement: Int, time: Interval) ->
   @occupied_since(movement) is some(since) and since.units + time.units <= @signals.now.units
 }
 
+// Says whether the movement has a green, or will once the junction has cleared.
+spec fn Controller.is_going(self, movement: Int) -> Bool {
+  @signals.has_open(movement) or @demands.get(movement)?.is_due == true
+}
+
+spec fn Controller.has_sent_anyone_since(self, before: Controller) -> Bool {
+  any movement in 0..@demands.size { @is_going(movement) and not before.is_going(movement) }
+}
+
+spec fn Controller.leaves_no_call_delay_behind(self) -> Bool {
+  every movement, timing in @signals.plan.timings {
+    if timing.kind == :approach and timing.call_delay is not none and @is_in(movement, @stage) {
+      @is_going(movement)
+    }
+  }
+}
+
 pub fn Controller.is_requested(self, movement: Size) -> Bool {
   @demands[movement].requested_at is not none
 }
@@ -198,6 +215,9 @@ pub fn Controller.decide(edit self, readings: [Reading]) {
 
   // The turn passes only to the next stage, counting the requests in these readings.
   claim @stage == old @stage or (old self).is_next(readings, @stage)
+
+  // In any turn, even a run's first, nobody goes without the stage's approaches that have a delay.
+  claim if @has_sent_anyone_since(old self) { @leaves_no_call_delay_behind() }
 
   // A shared approach's green ends only as the turn passes to a stage that doesn't have it.
   claim every movement in 0..readings.size {

@@ -650,6 +650,17 @@ test "under any stages, everyone who asks is granted a green within a turn of ea
 
 type CallDelays = List<Brief?> where it.size <= 7
 
+fn with_any_delays(plan: Plan, delays: CallDelays) -> Plan {
+  var delayed = plan
+  for movement, timing in plan.timings {
+    if timing.kind == :approach and delays.get(movement) is some(delay) {
+      delayed.timings[movement].call_delay = delay
+    }
+  }
+
+  delayed
+}
+
 // This looks only at the lamps and the readings, and counts the ticks that each loop is occupied.
 // The yellows are at least 0.1 s, as a file's are.
 test "under any stages, an approach with a call_delay asks just when its loop or a fault says" (
@@ -660,13 +671,7 @@ test "under any stages, an approach with a call_delay asks just when its loop or
   periods: Periods,
 ) {
   with_yellows = times.map(each => Times { ..each, yellow: max(each.yellow, 0.1) })
-  var plan = with_any_stages(any_plan(with_yellows, conflicts), wishes)
-  for movement, each in times {
-    if not each.is_crossing and delays.get(movement) is some(delay) {
-      plan.timings[movement].call_delay = delay
-    }
-  }
-
+  plan = with_any_delays(with_any_stages(any_plan(with_yellows, conflicts), wishes), delays)
   var controller = Controller.new(plan, 3), ticks_at_red = List.filled(times.size, 0)
   var asked_at: List<Seconds?> = List.filled(times.size, none)
   for readings in ticks_of(periods, times.size) {
@@ -686,5 +691,41 @@ test "under any stages, an approach with a call_delay asks just when its loop or
     }
 
     controller.advance()
+  }
+}
+
+// This looks at the record until the turn first passes. One movement's detectors report at a time,
+// since a busy junction would leave the first stage at once.
+test "in a run's first turn, those with a call_delay go with whoever is first, and others if they ask" (
+  times: AnyTimes,
+  conflicts: List<(u8, u8, Brief, Brief)>,
+  wishes: Wishes,
+  delays: CallDelays,
+  reports: List<(u8, Reading, Tenths)>,
+) {
+  plan = with_any_delays(with_any_stages(any_plan(times, conflicts), wishes), delays)
+  stages = plan.stages()
+  var controller = Controller.new(plan, 3), has_reported = List.filled(times.size, false)
+  for (pick, reading, tenths) in reports {
+    var readings = List.filled(times.size, Reading {})
+    readings[Int(pick) % times.size] = reading
+    if reading != Reading {} { has_reported[Int(pick) % times.size] = true }
+    for _ in 0..tenths {
+      controller.decide(readings)
+      if controller.stage != 0 { return }
+
+      has_begun = not controller.signals.greens.is_empty()
+      expect not has_begun or has_reported.has(true)
+      for movement, timing in plan.timings {
+        has_gone = controller.signals.latest_green(movement) is not none
+        if timing.call_delay is none {
+          expect not has_gone or has_reported[movement]
+        } else {
+          expect has_gone == (has_begun and stages[movement].has(0))
+        }
+      }
+
+      controller.advance()
+    }
   }
 }
