@@ -36,8 +36,8 @@ None.
 - A refusal of `stages` gives the first fault that's found. Movements that are in no stage are all
   named together. A `stages` of `null` counts as left out.
 - When a stage's turn comes, all of its approaches go. A crossing goes only if it was asked for by
-  then, or is asked for while no other stage is waiting. If a run's first request is in the first
-  stage, only those who ask go in that turn, so an approach still waits out its `call_delay` then.
+  then, or is asked for while no other stage is waiting. If a run's first turn is the first
+  stage's, an approach with no `call_delay` goes in it only when it asks.
 - The loop can't tell who is on it. Vehicles that follow each other over it with no break count as
   one wait, and one that's still driving over it at red asks if the `call_delay` is short enough.
 - A `call_delay` of `null` counts as left out.

@@ -98,6 +98,9 @@ moment of its turn. Its turn comes once everyone whose turn had come has been gr
 every green that doesn't stay has been told to end. All of its approaches then go, and any crossing
 that was asked for.
 
+A run starts in the first stage. If the first turn is that stage's, its approaches that have a
+`call_delay` go as soon as any of its movements does, and the others only when they ask.
+
 An approach that's in several stages, as W and S-right are, is *shared*.
 - While the next stage has it too, its green *stays*. It goes on as one green, even past its
   maximum, and doesn't hold the present stage. So W can stay green through stages 4, 1 and 2.
@@ -169,7 +172,9 @@ conflict. They don't rule out a crash either.
 - An approach with a `call_delay` asks once its loop has been occupied at red for that long without
   a break, and the request dates from then. Only a failed detector makes it ask sooner.
 - A request stands until it gets a green. The turn passes only to a stage with a waiting movement,
-  and no such stage is passed over. Which of a stage's movements go in its turn is only tested.
+  and no such stage is passed over.
+- Whenever a movement's turn comes, even at the start of a run, so does that of each approach in the
+  present stage that has a `call_delay`. Which other movements go in a turn is only tested.
 - Every request is granted within the longest wait, which is given below.
 - All through a run, a movement with a failed detector never goes without a green for more than the
   longest wait and its red and yellow. No other detector ever reports a fault.

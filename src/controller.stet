@@ -590,6 +590,7 @@ fn Controller.give_turns(edit self, next: Size?) {
   proved require @greens_can_go_on(next) and @is_next_or_none([], next)
   claim @turn_can_go_on() and @has_requests_of(old self) and identical(@signals, old @signals)
   claim @has_extensions_of(old self) and @has_loop_times_of(old self)
+  claim if @has_sent_anyone_since(old self) { @leaves_no_call_delay_behind() }
 
   // The next stage gets its turn once all who were due have started, and every green left stays.
   claim @stage
@@ -614,14 +615,18 @@ fn Controller.give_turns(edit self, next: Size?) {
   @turn_given_at = proof_only(@signals.now)
 
   // When a stage gets its turn, all of its approaches go, but a crossing goes only if it was asked
-  // for. Later requests in that stage are served at once only while nobody else is waiting.
+  // for. Later requests in that stage are served at once only while nobody else is waiting. A run
+  // starts in the first stage without such a change, so there any request takes along the
+  // approaches that have a `call_delay`.
+  has_request = @demands.any(demand => demand.requested_at is not none)
   for movement, timing in @signals.plan.timings {
     // Only the current stage's movements become due, and none of those is green.
     invariant @keeps_to_stages()
 
     if not @stages[movement].has(@stage) or @signals.is_open(movement) { continue }
     edit demand = @demands[movement]
-    if demand.requested_at is not none or (next is not none and timing.kind == :approach) {
+    goes_unasked = next is not none or (has_request and timing.call_delay is not none)
+    if demand.requested_at is not none or (goes_unasked and timing.kind == :approach) {
       demand.is_due = true
     }
   }
@@ -693,6 +698,7 @@ fn Controller.start_greens(edit self) {
   claim every at, green in old @signals.greens { @signals.greens[at] == green }
   claim @has_decided() and @keeps_requests_of(old self) and @has_extensions_of(old self)
   claim @has_loop_times_of(old self)
+  claim every movement in 0..@demands.size { @is_going(movement) == (old self).is_going(movement) }
   claim every movement in 0..@demands.size {
     if (old self).signals.has_open(movement) { @signals.has_open(movement) }
   }

@@ -675,6 +675,7 @@ test "an approach goes with its stage, however long its call_delay" with scenari
   greens = """
     movement,start,end,reason,trapped
     east,15.7,50.6,gap,0
+    west,15.7,50.6,gap,0
     north,56.6,65.9,gap,0
     east,71.9,99.4,gap,0
     west,71.9,99.4,gap,0
@@ -714,14 +715,14 @@ test "every approach may have a call_delay" with scenarios {
   ]
   summary = """
     Movement  Stage  Greens  Arrived  Unfinished  Trapped  Delay (s)
-    east          1      33      203           5        8       13.8
-    west          1      33      195           3        2       14.2
-    north         2      32      215           7        1       14.6
-    walk          2      12       12           0        -       10.7
+    east          1      33      203           5        8       13.4
+    west          1      33      195           3        2       14.1
+    north         2      32      215           7        1       14.4
+    walk          2      12       12           0        -       10.3
     
     Ended by        Greens  Trapped
-    gap                 81        9
-    max_green           15        2
+    gap                 84        9
+    max_green           12        2
     detector_fault       0        0
     walk_time           12        0
     end_of_run           2        0
