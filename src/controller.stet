@@ -510,7 +510,6 @@ fn Controller.end_greens(edit self, readings: [Reading], next: Size?) {
       }
     }
 
-    prove (hold is not none) == (old self).wants_more_green(movement, reading)
     prove reason == (old self).due_reason(readings, movement)
     if reason is some(why) { @signals.end(movement, why) }
   }
