@@ -71,7 +71,7 @@ spec fn Controller.occupied_since(self, movement: Int) -> Seconds? {
   @demands.get(movement)?.occupied_since
 }
 
-spec fn Controller.asks_for_green(self, reading: Reading, movement: Int) -> Bool {
+spec fn Controller.spec_is_asking(self, reading: Reading, movement: Int) -> Bool {
   is_occupied_at_red = reading.is_occupied and @signals.is_back_at_red(movement)
   if @signals.plan.timings.get(movement)?.call_delay is some(delay) {
     waited = @signals.now.units - (@occupied_since(movement) else @signals.now).units
@@ -176,7 +176,7 @@ pub fn Controller.decide(edit self, readings: [Reading]) {
   // A pulse, or a vehicle on the loop at a red, asks for green too. With a `call_delay`, only the
   // vehicle does, once that time is up.
   claim every movement, reading in readings {
-    if (old self).asks_for_green(reading, movement) { @is_in_hand(movement) }
+    if (old self).spec_is_asking(reading, movement) { @is_in_hand(movement) }
   }
 
   // That time starts when the loop is first occupied at red, and afresh after any break.
@@ -205,11 +205,11 @@ pub fn Controller.decide(edit self, readings: [Reading]) {
   // So one that comes before its green still extends it, for what's left of that time.
   claim @has_extensions_after(old self, readings)
 
-  // Each green ends just when it's due to, once this tick's pulses have had their effect.
+  // Each green ends just when it has to, once this tick's pulses have had their effect.
   claim every at, green in old @signals.greens {
     if green.ending is none {
       @signals.greens[at].ending?.reason
-        == (old self).after_pulses(readings).due_reason(readings, green.movement)
+        == (old self).after_pulses(readings).spec_ending_reason(readings, green.movement)
     }
   }
 
@@ -221,7 +221,7 @@ pub fn Controller.decide(edit self, readings: [Reading]) {
 
   // A shared approach's green ends only as the turn passes to a stage that doesn't have it.
   claim every movement in 0..readings.size {
-    if @is_shared_approach(movement)
+    if @spec_is_shared(movement)
         and @is_in(movement, @stage)
         and (old self).signals.has_open(movement) {
       @signals.last_of(movement) == (old self).signals.last_of(movement)
@@ -311,7 +311,7 @@ spec fn Controller.after_pulses(self, readings: [Reading]) -> Controller {
 type Hold = minimum | traffic | fault
 
 fn Controller.hold(self, movement: Size, reading: Reading) -> Hold? {
-  claim (result is not none) == @wants_more_green(movement, reading)
+  claim (result is not none) == @spec_has_hold(movement, reading)
 
   green = try @signals.latest_green(movement)
   timing = @signals.plan.timings[movement]
@@ -358,7 +358,7 @@ spec fn Controller.has_rival(self) -> Bool {
   }
 }
 
-spec fn Controller.wants_more_green(self, movement: Size, reading: Reading) -> Bool {
+spec fn Controller.spec_has_hold(self, movement: Size, reading: Reading) -> Bool {
   green = @signals.last_of(movement) else return false
   timing = @signals.plan.timings.get(movement) else return false
   demand = @demands.get(movement) else return false
@@ -371,13 +371,13 @@ spec fn Controller.wants_more_green(self, movement: Size, reading: Reading) -> B
 }
 
 // An approach's green stays while the next stage has it too.
-spec fn Controller.is_staying(self, readings: [Reading], movement: Int) -> Bool {
+spec fn Controller.spec_stays(self, readings: [Reading], movement: Int) -> Bool {
   @signals.plan.timings.get(movement)?.kind == :approach
     and @stages.get(movement) is some(own)
     and any stage in own { @is_next(readings, stage) }
 }
 
-spec fn Controller.is_shared_approach(self, movement: Int) -> Bool {
+spec fn Controller.spec_is_shared(self, movement: Int) -> Bool {
   @signals.plan.timings.get(movement)?.kind == :approach
     and @stages.get(movement) is some(own)
     and own.size > 1
@@ -393,32 +393,32 @@ spec fn Controller.has_had_maximum(self, movement: Int) -> Bool {
     and @has_rival_since(counted_from)
 }
 
-spec fn Controller.is_holding(self, readings: [Reading], movement: Size) -> Bool {
+spec fn Controller.spec_holds_stage(self, readings: [Reading], movement: Size) -> Bool {
   reading = readings.get(movement) else return false
-  @wants_more_green(movement, reading)
-    and not @is_staying(readings, movement)
-    and not (@is_shared_approach(movement) and @has_had_maximum(movement))
+  @spec_has_hold(movement, reading)
+    and not @spec_stays(readings, movement)
+    and not (@spec_is_shared(movement) and @has_had_maximum(movement))
 }
 
 spec fn Controller.is_stage_over(self, readings: [Reading]) -> Bool {
-  is_held = any movement in 0..readings.size { @is_holding(readings, movement) }
+  is_held = any movement in 0..readings.size { @spec_holds_stage(readings, movement) }
   has_all_started = every demand in @demands { not demand.is_due }
   @has_rival() and has_all_started and not is_held
 }
 
 // README.md's table of reasons: why this green has to end now, or none if it has to go on.
-spec fn Controller.due_reason(self, readings: [Reading], movement: Size) -> Reason? {
+spec fn Controller.spec_ending_reason(self, readings: [Reading], movement: Size) -> Reason? {
   green = try @signals.last_of(movement)
   timing = try @signals.plan.timings.get(movement)
   reading = try readings.get(movement)
   if @signals.now.units < green.start.units + timing.min_green.units { return none }
   if timing.kind == :crossing { return :walk_time }
-  if @is_staying(readings, movement) { return none }
+  if @spec_stays(readings, movement) { return none }
 
-  ends_alone = @has_had_maximum(movement) and not @is_shared_approach(movement)
+  ends_alone = @has_had_maximum(movement) and not @spec_is_shared(movement)
   if not ends_alone and not @is_stage_over(readings) { return none }
   if reading.has_fault { return :detector_fault }
-  if @wants_more_green(movement, reading) { :max_green } else { :gap }
+  if @spec_has_hold(movement, reading) { :max_green } else { :gap }
 }
 
 fn Controller.is_shared(self, movement: Size) -> Bool {
@@ -451,18 +451,19 @@ fn Controller.end_greens(edit self, readings: [Reading], next: Size?) {
   require readings.size == @demands.size
   proved require @is_next_or_none(readings, next)
 
-  // A green ends just when it's due to, and records the reason why.
+  // A green ends just when it has to, and records the reason why.
   claim every movement in 0..readings.size {
     if (old self).signals.has_open(movement) {
-      @signals.last_of(movement)?.ending?.reason == (old self).due_reason(readings, movement)
+      @signals.last_of(movement)?.ending?.reason
+        == (old self).spec_ending_reason(readings, movement)
     }
   }
 
   // A shared green ends only if the turn can then pass, to a stage that doesn't have it.
   claim every movement in 0..readings.size {
-    if @is_shared_approach(movement)
+    if @spec_is_shared(movement)
         and @signals.last_of(movement) != (old self).signals.last_of(movement) {
-      next is some(stage) and @is_ready_for(stage) and not @is_in(movement, stage)
+      next is some(stage) and @spec_is_ready_for(stage) and not @is_in(movement, stage)
     }
   }
 
@@ -478,7 +479,7 @@ fn Controller.end_greens(edit self, readings: [Reading], next: Size?) {
     @holds_stage(movement, reading, next, rival_since)
   }
 
-  prove is_any_held == any movement in 0..readings.size { @is_holding(readings, movement) }
+  prove is_any_held == any movement in 0..readings.size { @spec_holds_stage(readings, movement) }
 
   // A green that's still waiting for its clearance time holds the stage too.
   is_stage_held = is_any_held or @demands.any(demand => demand.is_due)
@@ -490,7 +491,7 @@ fn Controller.end_greens(edit self, readings: [Reading], next: Size?) {
     }
 
     invariant every done in 0..movement {
-      if (old self).due_reason(readings, done) is none {
+      if (old self).spec_ending_reason(readings, done) is none {
         @signals.last_of(done) == (old self).signals.last_of(done)
       } else {
         not @signals.has_open(done)
@@ -510,7 +511,7 @@ fn Controller.end_greens(edit self, readings: [Reading], next: Size?) {
       }
     }
 
-    prove reason == (old self).due_reason(readings, movement)
+    prove reason == (old self).spec_ending_reason(readings, movement)
     if reason is some(why) { @signals.end(movement, why) }
   }
 }
@@ -544,7 +545,7 @@ fn Controller.is_occupied_at_red(self, movement: Size, reading: Reading) -> Bool
 }
 
 fn Controller.is_asking(self, movement: Size, reading: Reading) -> Bool {
-  claim result == @asks_for_green(reading, movement)
+  claim result == @spec_is_asking(reading, movement)
 
   // A failed detector is a standing request, which no `call_delay` puts off.
   if reading.has_fault { return true }
@@ -563,11 +564,11 @@ fn Controller.take_requests(edit self, readings: [Reading]) {
   claim identical(@signals, old @signals) and @keeps_requests_of(old self)
   claim @has_extensions_of(old self) and @has_loop_times_of(old self)
   claim every movement, reading in readings {
-    if @asks_for_green(reading, movement) { @is_in_hand(movement) }
+    if @spec_is_asking(reading, movement) { @is_in_hand(movement) }
   }
 
   claim every movement, reading in readings {
-    (@asks_for_green(reading, movement) and @requested_at(movement) == @signals.now)
+    (@spec_is_asking(reading, movement) and @requested_at(movement) == @signals.now)
       or @requested_at(movement) == (old self).requested_at(movement)
   }
 
@@ -577,7 +578,7 @@ fn Controller.take_requests(edit self, readings: [Reading]) {
   }
 }
 
-spec fn Controller.is_ready_for(self, stage: Size) -> Bool {
+spec fn Controller.spec_is_ready_for(self, stage: Size) -> Bool {
   every movement, demand in @demands {
     not demand.is_due
       and (not @signals.has_open(movement)
@@ -593,7 +594,7 @@ fn Controller.give_turns(edit self, next: Size?) {
 
   // The next stage gets its turn once all who were due have started, and every green left stays.
   claim @stage
-    == if next is some(stage) and (old self).is_ready_for(stage) { stage } else { old @stage }
+    == if next is some(stage) and (old self).spec_is_ready_for(stage) { stage } else { old @stage }
 
   if next is some(stage) {
     is_still_going = any movement, demand in @demands {
@@ -638,7 +639,7 @@ spec fn is_between(from: Size, stage: Size, to: Size) -> Bool {
 
 // A request that's made in these very readings counts too.
 spec fn Controller.is_waiting(self, readings: [Reading], movement: Int) -> Bool {
-  is_asking = readings.get(movement) is some(reading) and @asks_for_green(reading, movement)
+  is_asking = readings.get(movement) is some(reading) and @spec_is_asking(reading, movement)
   (@requested_at(movement) is not none or is_asking) and not @is_in(movement, @stage)
 }
 

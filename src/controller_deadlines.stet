@@ -101,7 +101,7 @@ spec fn Controller.requests_are_on_time(self) -> Bool {
 // max-out.
 spec fn Controller.leaves_time_for_shared(self, moment: Int) -> Bool {
   every movement in 0..@demands.size {
-    if @signals.has_open(movement) and not @is_shared_approach(movement) {
+    if @signals.has_open(movement) and not @spec_is_shared(movement) {
       moment < @turn_given_at.units + waits.longest_turn(@signals.plan)
     }
   }
@@ -140,7 +140,7 @@ spec fn Controller.greens_can_go_on(self, next: Size?) -> Bool {
   if not @has_rival_since(@signals.now.units - 1) { return true }
   @leaves_time_for_shared(@signals.now.units + 1)
     and (@signals.now.units < @turn_given_at.units + waits.longest_turn(@signals.plan)
-      or (next is some(stage) and @is_ready_for(stage)))
+      or (next is some(stage) and @spec_is_ready_for(stage)))
 }
 
 // Says whether all that had to be done at this tick has been.
@@ -196,7 +196,7 @@ proof fn turn_comes_nearer(controller: Controller, next: Size) {
   }
 }
 
-// When a shared green is due to end, so is every other that the next stage doesn't have.
+// When a shared green has to end, so does every other that the next stage doesn't have.
 proof fn shared_greens_end_with_the_stage(
   controller: Controller,
   readings: [Reading],
@@ -206,23 +206,23 @@ proof fn shared_greens_end_with_the_stage(
 
   claim if controller.has_rival() { next is not none }
   claim every movement in 0..readings.size {
-    controller.is_staying(readings, movement)
+    controller.spec_stays(readings, movement)
       == (next is some(stage)
         and controller.signals.plan.timings[movement].kind == :approach
         and controller.is_in(movement, stage))
   }
 
   claim every movement in 0..readings.size {
-    if controller.is_shared_approach(movement)
-        and controller.due_reason(readings, movement) is not none {
-      controller.is_stage_over(readings) and not controller.is_staying(readings, movement)
+    if controller.spec_is_shared(movement)
+        and controller.spec_ending_reason(readings, movement) is not none {
+      controller.is_stage_over(readings) and not controller.spec_stays(readings, movement)
     }
   }
 
   claim every movement in 0..readings.size {
     if controller.is_stage_over(readings) and controller.signals.has_open(movement) {
-      controller.is_staying(readings, movement)
-        or controller.due_reason(readings, movement) is not none
+      controller.spec_stays(readings, movement)
+        or controller.spec_ending_reason(readings, movement) is not none
     }
   }
 }
@@ -238,8 +238,8 @@ proof fn stage_is_over_in_time(controller: Controller, readings: [Reading]) {
     if controller.signals.has_open(movement)
         and controller.has_rival_since(now - 1)
         and now + 1 >= deadline
-        and not controller.is_shared_approach(movement) {
-      controller.due_reason(readings, movement) is not none
+        and not controller.spec_is_shared(movement) {
+      controller.spec_ending_reason(readings, movement) is not none
     }
   }
 
