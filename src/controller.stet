@@ -5,7 +5,7 @@
 // spec functions and proofs.
 part controller_spec, controller_deadlines
 
-import ./plan { Plan, Stages, Timing, are_workable }
+import ./plan { Kind, Plan, Stages, Timing, are_workable }
 import ./seconds { Interval, Seconds }
 import ./signals { Reason, Signals }
 import ./waits
@@ -32,7 +32,7 @@ pub type Controller {
   extension: Interval,
   pub readonly stages: Stages,
   stage: Size = 0,
-  // When `give_turns` last gave any, or first kept someone waiting if that's later.
+  // When the turn was last passed or kept, or when it first kept someone waiting if that's later.
   turn_given_at: ProofOnly<Seconds> = proof_only(0),
 }
   claim @demands.size == @signals.plan.timings.size and @stages.size == @demands.size
@@ -152,7 +152,7 @@ pub fn Controller.decide(edit self, readings: [Reading]) {
     @is_waiting([], movement) == extended.is_waiting(readings, movement)
   }
 
-  @give_turns(next)
+  if next is some(stage) { @pass_turn(stage) } else { @keep_turn() }
   @start_greens()
 }
 
@@ -430,47 +430,75 @@ fn Controller.take_requests(edit self, readings: [Reading]) {
   }
 }
 
-fn Controller.give_turns(edit self, next: Size?) {
-  proved require @greens_can_go_on(next) and @is_next_or_none([], next)
+// Gives the next stage its turn, unless it has to wait for the present one.
+fn Controller.pass_turn(edit self, next: Size) {
+  proved require @greens_can_go_on(next) and @is_next([], next)
   claim @turn_can_go_on() and @has_requests_of(old self) and identical(@signals, old @signals)
   claim @has_extensions_of(old self) and @has_loop_times_of(old self)
   claim if @has_sent_anyone_since(old self) { @leaves_no_call_delay_behind() }
+  claim @stage == if (old self).spec_is_ready_for(next) { next } else { old @stage }
 
-  // The next stage gets its turn once all who were due have started, and every green left stays.
-  claim @stage
-    == if next is some(stage) and (old self).spec_is_ready_for(stage) { stage } else { old @stage }
-
-  if next is some(stage) {
-    is_still_going = any movement, demand in @demands {
-      demand.is_due or (@signals.is_open(movement) and not @stays(movement, next))
-    }
-
-    if is_still_going {
-      // The turn's deadline is counted from the first request that it keeps waiting.
-      spec is_newly_opposed = not @has_rival_since(@signals.now.units - 1)
-      @turn_given_at = proof_only(if is_newly_opposed { @signals.now } else { @turn_given_at })
-      return
-    }
-
-    proof turn_comes_nearer(self, stage)
-    @stage = stage
+  if not @is_ready_for(next) {
+    // The turn's deadline is counted from the first request that it keeps waiting.
+    spec is_newly_opposed = not @has_rival_since(@signals.now.units - 1)
+    @turn_given_at = proof_only(if is_newly_opposed { @signals.now } else { @turn_given_at })
+    return
   }
 
+  proof turn_comes_nearer(self, next)
+  @stage = next
   @turn_given_at = proof_only(@signals.now)
+  pick_who_goes(edit @demands, :passed, @stage, @stages, @signals)
+}
 
-  // When a stage gets its turn, all of its approaches go, but a crossing goes only if it was asked
-  // for. Later requests in that stage are served at once only while nobody else is waiting. A run
-  // starts in the first stage without such a change, so there any request takes along the
-  // approaches that have a `call_delay`.
-  has_request = @demands.any(demand => demand.requested_at is not none)
-  for movement, timing in @signals.plan.timings {
-    // Only the current stage's movements become due, and none of those is green.
-    invariant @keeps_to_stages()
+// Says whether all who were due have started, and every green that's left stays.
+fn Controller.is_ready_for(self, next: Size) -> Bool {
+  claim result == @spec_is_ready_for(next)
 
-    if not @stages[movement].has(@stage) or @signals.is_open(movement) { continue }
-    edit demand = @demands[movement]
-    goes_unasked = next is not none or (has_request and timing.call_delay is not none)
-    if demand.requested_at is not none or (goes_unasked and timing.kind == :approach) {
+  every movement, demand in @demands {
+    not demand.is_due and (not @signals.is_open(movement) or @stays(movement, next))
+  }
+}
+
+// While nobody else is waiting, the present stage's requests are served at once.
+fn Controller.keep_turn(edit self) {
+  proved require @is_next_or_none([], none)
+  claim @turn_can_go_on() and @has_requests_of(old self) and identical(@signals, old @signals)
+  claim @has_extensions_of(old self) and @has_loop_times_of(old self)
+  claim if @has_sent_anyone_since(old self) { @leaves_no_call_delay_behind() }
+  claim @stage == old @stage
+
+  @turn_given_at = proof_only(@signals.now)
+  if @demands.any(demand => demand.requested_at is not none) {
+    pick_who_goes(edit @demands, :kept, @stage, @stages, @signals)
+  }
+}
+
+// How a stage comes to have the turn.
+type Turn =
+  | passed  // Another stage had it until now.
+  | kept    // It had it already, as the first stage does when a run starts, and someone has asked.
+
+// Which of a stage's movements go in its turn.
+table goes(turn: Turn, kind: Kind, is_requested: Bool, has_call_delay: Bool) -> Bool {
+  _       | _         | true  | _    => true
+  :passed | :approach | false | _    => true
+  :kept   | :approach | false | true => true
+  _       | _         | false | _    => false
+}
+
+// This isn't a method, since the Controller's claims don't hold again until it has returned.
+fn pick_who_goes(
+  edit demands: List<Demand>,
+  turn: Turn,
+  stage: Size,
+  stages: Stages,
+  signals: Signals,
+) {
+  for movement, timing in signals.plan.timings {
+    if not stages[movement].has(stage) or signals.is_open(movement) { continue }
+    edit demand = demands[movement]
+    if goes(turn, timing.kind, demand.requested_at is not none, timing.call_delay is not none) {
       demand.is_due = true
     }
   }
