@@ -74,12 +74,14 @@ pub fn Controller.decide(edit self, readings: [Reading]) {
     if reading.has_fault { @is_requested(movement) or @signals.is_open(movement) }
   }
 
-  // A request is only ever cleared by a green.
-  claim every movement in 0..readings.size {
-    if (old self).is_requested(movement) { @is_requested(movement) or @signals.is_open(movement) }
+  // So it goes on being served in time.
+  claim every movement, reading in readings {
+    if reading.has_fault and (old self).has_served(movement) { @has_served(movement) }
+  } by {
+    deciding_keeps_serving(old self, self, movement)
   }
 
-  // A request keeps its date until then, so its wait is never counted afresh.
+  // Only a green clears a request. It keeps its date until then, so no wait is counted afresh.
   claim @keeps_requests_of(old self)
 
   // A pulse, or a vehicle on the loop at a red, asks for green too. With a `call_delay`, only the
@@ -101,13 +103,6 @@ pub fn Controller.decide(edit self, readings: [Reading]) {
       at == @signals.now
         and (reading.has_fault or @has_been_occupied_for(movement, delay) or is_just_red)
     }
-  }
-
-  // So a failed detector's movement goes on being served in time.
-  claim every movement, reading in readings {
-    if reading.has_fault and (old self).has_served(movement) { @has_served(movement) }
-  } by {
-    deciding_keeps_serving(old self, self, movement)
   }
 
   // A pulse extends the green by the time that's being tried, and nothing else moves that timer.
@@ -236,12 +231,17 @@ fn Controller.next_stage(self, readings: [Reading]) -> Size? {
 
       invariant at == 0 or @is_no_later(next, own[..at])
 
-      if next is some(first) and (first <= @stage, first) <= (stage <= @stage, stage) { continue }
+      if next is some(first) and not @comes_sooner(stage, first) { continue }
       next = stage
     }
   }
 
   next
+}
+
+// Turns go on from the present stage to the end of the list, and then start again from its top.
+fn Controller.comes_sooner(self, stage: Size, other: Size) -> Bool {
+  if (stage > @stage) == (other > @stage) { stage < other } else { stage > @stage }
 }
 
 fn Controller.is_asking(self, movement: Size, reading: Reading) -> Bool {
