@@ -1,7 +1,7 @@
 import ./junction_file
+import ./sample_files { example }
 import ./sample_outcomes { busy_minute }
 
-const example: Str = embed "../examples/bundesstrasse.json"
 const ten_minutes = Conditions { duration: 600, seed: 3 }
 
 fn candidate(trapped: Int, delay: Seconds) -> Candidate {

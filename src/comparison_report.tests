@@ -1,7 +1,6 @@
 import ./junction_file
+import ./sample_files { example }
 import ./seconds { Seconds }
-
-const example: Str = embed "../examples/bundesstrasse.json"
 
 // Each of its numbers is different, so that one in the wrong place shows.
 fn numbered(n: Int) -> Score {

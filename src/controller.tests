@@ -1,4 +1,5 @@
 import ./junction_file
+import ./sample_files { changed, example, set }
 import ./sample_plans {
   east, footpath, north, road, t_junction, t_junction_with, walk, west, with_stages,
 }
@@ -118,8 +119,6 @@ test "the loop at the stop line asks for green, and holds it only until the queu
     == ["east 2.0-20.1 gap", "north 26.1-64.0 end_of_run"]
 }
 
-const example: Str = embed "../examples/bundesstrasse.json"
-
 type QueueGap = Seconds where 1 <= it <= 10
 type Headway = Seconds where 0.1 <= it <= 11
 type BeforeGreen = Seconds where 0.1 <= it <= 2
@@ -133,12 +132,12 @@ test "a loop holds the green until the first gap that's as long as its own appro
   headways: Headways,
   stragglers: List<BeforeGreen>,
 ) {
-  source = example
-    .replace(
-      `"min_green": 5, "max_green": 20`,
-      "\"min_green\": 0.1, \"max_green\": 99, \"queue_gap\": {queue_gap}",
-    )
-    .replace(`"name": "east"`, "\"name\": \"east\", \"queue_gap\": {gap_of_east}")
+  source = changed(example, [
+    set("approaches.north.min_green", 0.1),
+    set("approaches.north.max_green", 99),
+    set("approaches.north.queue_gap", queue_gap),
+    set("approaches.east.queue_gap", gap_of_east),
+  ])
   plan = junction_file.parse(source).plan
 
   var spells: List<Spell> = [pulse_at(north, 0), pulse_at(east, 1)], at: Seconds = 2
@@ -181,12 +180,12 @@ test "whatever a loop saw earlier, a vehicle that's waiting on it gets time to m
   stragglers: Moments,
   waited: Headway,
 ) {
-  source = example
-    .replace(`"min_green": 5`, "\"min_green\": {min_green}, \"queue_gap\": {queue_gap}")
-    .replace(
-      `"extensions"`,
-      "\"red_yellow\": {red_yellow}, \"flashing_green\": {flashing}, \"extensions\"",
-    )
+  source = changed(example, [
+    set("approaches.north.min_green", min_green),
+    set("approaches.north.queue_gap", queue_gap),
+    set("red_yellow", red_yellow),
+    set("flashing_green", flashing),
+  ])
   var controller = Controller.new(junction_file.parse(source).plan, 0)
   while controller.signals.now < red_yellow + 2.6 {
     now = controller.signals.now

@@ -1,13 +1,18 @@
 import ./comparison { compare }
+import ./sample_files { changed, example, set }
 import ./simulation { Conditions }
 
-const example: Str = embed "../examples/bundesstrasse.json"
+fn verdict_on(source: Str) -> Text {
+  _ = parse(source) catch e { return e.message }
+  "accepted"
+}
+
+fn verdict(file: File) -> Text { verdict_on(json.encode(file)) }
 
 // Returns the complaint about the example, once a piece of it has been replaced.
 fn complaint(piece: Str, replacement: Str) -> Text {
   expect example.contains(piece)
-  _ = parse(example.replace(piece, replacement)) catch e { return e.message }
-  "accepted"
+  verdict_on(example.replace(piece, replacement))
 }
 
 fn road_of(junction: Junction, movement: Size) -> Road {
@@ -118,11 +123,6 @@ test "a road is 400 m long, unless its drivers need more or the file says otherw
 
   given = parse(example.replace(`"yellow": 3`, `"yellow": 3, "length_m": 165.5`))
   expect road_of(given, 2).length == 165.5 and road_of(given, 1).length == 400.0
-}
-
-fn verdict(file: File) -> Text {
-  _ = parse(json.encode(file)) catch e { return e.message }
-  "accepted"
 }
 
 fn too_short(advice: Str) -> Text {
@@ -315,11 +315,9 @@ test "a clearance is kept as it's written, however long" {
   expect junction.plan.clearances.get((0, 3)) == clearance
 }
 
-fn with_stages(stages: Str) -> Text { "\"stages\": {stages}, \"placements\"" }
-
 test "stages are read in the file's order, and one may repeat another" {
   stages = `[["walk", "north"], ["east"], ["west", "east"], ["walk"], ["east"]]`
-  expect parse(example.replace(`"placements"`, with_stages(stages))).plan.stages()
+  expect parse(changed(example, [set("stages", stages)])).plan.stages()
     == [[1, 2, 4], [2], [0], [0, 3]]
 }
 
@@ -339,7 +337,7 @@ test "bad stages are refused, and the message names the stage and the movements"
     (`[["east", "west"], "north"]`, "stage 2: must be a list"),
     (`[["east", 2]]`, "stage 1: must be a string"),
   )
-  expect complaint(`"placements"`, with_stages(stages)) == "stages: {message}"
+  expect verdict_on(changed(example, [set("stages", stages)])) == "stages: {message}"
 }
 
 type Pick = Int where 0 <= it <= 4

@@ -1,8 +1,6 @@
 // These tests run the real main on a simulated machine.
 import server/scenarios { CommandResult, run_command, start_command, write_file }
-
-const example: Str = embed "../examples/bundesstrasse.json"
-const four_stages: Str = embed "../examples/four_stages.json"
+import ./sample_files { example, four_stages }
 
 // With no vehicles and two known requests, every number can be worked out by hand.
 const deserted = """

@@ -1,7 +1,6 @@
 import ./junction_file
+import ./sample_files { changed, example, set }
 import ./sample_outcomes { busy_minute }
-
-const example: Str = embed "../examples/bundesstrasse.json"
 
 test "a summary has every trapped driver, by movement and by reason" {
   expect summary(junction_file.parse(example), busy_minute()) == """
@@ -32,7 +31,7 @@ test "each green is listed once, with its own reason and the drivers that its ye
 }
 
 test "a summary gives all of a movement's stages" {
-  stages = `"stages": [["east", "west"], ["east"], ["north", "walk"], ["east"]], "placements"`
-  rows = summary(junction_file.parse(example.replace(`"placements"`, stages)), busy_minute())
+  stages = set("stages", `[["east", "west"], ["east"], ["north", "walk"], ["east"]]`)
+  rows = summary(junction_file.parse(changed(example, [stages])), busy_minute())
   expect rows.lines()[1..5].map(row => row.words().list()[1]) == ["1+2+4", "1", "3", "3"]
 }
