@@ -1,5 +1,5 @@
 import ./comparison { compare }
-import ./sample_files { changed, example, set }
+import ./sample_files { Change, changed, example, set, without }
 import ./simulation { Conditions }
 
 fn verdict_on(source: Str) -> Text {
@@ -432,6 +432,25 @@ test "other mistakes are refused, and the message says where" {
   expect complaint("[25]", "[-25]") == "placements.near.north[0]: must be 0 to 2000"
   expect complaint(`"crossings"`, `"crosings"`)
     == "crosings: line 16: crosings isn't allowed here. Did you mean crossings?"
+}
+
+test "of several faults, the one that's reported is the first in this order" {
+  faults: List<(Change, Text)> = [
+    (set("approaches.north.yellow", 0), "approaches[2].yellow: must be"),
+    (set("extensions", "[4, 4]"), "extensions: 4.0 is there twice"),
+    (set("drivers.reaction", `{"low": 1, "high": 5}`), "approaches: north: max_green has to be"),
+    (set("crossings.walk.name", `"east"`), "two movements are named east"),
+    (without("clearances.north"), "clearances: there's no row for north"),
+    (set("clearances.east.walk", 1), "clearances: east to walk is shorter"),
+    (set("clearances.south", `{}`), "clearances: no movement is named south"),
+    (set("stages", "[]"), "stages: there has to be at least one"),
+    (set("placements.pair.walk", "[1]"), "placements: pair: no approach is named walk"),
+    (set("placements.near.east", "[900]"), "approaches: east: length_m has to be"),
+  ]
+  first = each(0..faults.size)
+  short_green = changed(example, [set("approaches.north.max_green", 5)])
+  source = changed(short_green, faults[first..].map(fault => fault.0))
+  expect verdict_on(source).starts_with(faults[first].1)
 }
 
 test "a damaged file is read or refused, and never panics" (position: u16, new_byte: u8?) {

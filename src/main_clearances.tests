@@ -37,3 +37,16 @@ test "a movement with an empty row conflicts with nothing" {
 
     """)
 }
+
+test "a row whose name is misspelled is reported as missing" {
+  file =
+    changed(example, [without("clearances.walk"), set("clearances.wlak", `{"east": 9, "west": 9}`)])
+  expect greenend("compare j.json --duration 60s", file)
+    == refusal("j.json: clearances: there's no row for walk")
+}
+
+test "a clearance that's shorter than its yellow is refused" {
+  file = changed(example, [set("clearances.east.walk", 3.9)])
+  expect greenend("compare j.json --duration 60s", file)
+    == refusal("j.json: clearances: east to walk is shorter than its yellow of 4.0 s")
+}

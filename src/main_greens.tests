@@ -1,7 +1,7 @@
 // What holds a green: the detectors, the loop at the stop line and the maximum.
 import server/scenarios
 import ./main { greenend, printed, refusal }
-import ./sample_files { changed, example, set }
+import ./sample_files { changed, example, set, without }
 import ./seconds { Seconds }
 
 with scenarios
@@ -167,4 +167,46 @@ test "a green that's just 1 s longer than the reaction serves a failed detector"
     end_of_run           2        0
 
     """)
+}
+
+// A vehicle passes north's detector at 306.8 s, and the line at 308.6 s. Nobody uses the green that
+// it asked for, at 349 s.
+test "a pulse in the flashing green leaves a request, even if that vehicle gets through" {
+  file = changed(example, [
+    without("crossings"),
+    without("clearances.walk"),
+    without("clearances.east.walk"),
+    without("clearances.west.walk"),
+  ])
+  expect greenend("run j.json --placement near --extension 2.5 --duration 380s --greens", file)
+    == printed("""
+      movement,start,end,reason,trapped
+      east,26.0,51.4,gap,0
+      west,27.6,51.4,gap,0
+      north,57.4,66.7,gap,0
+      east,72.7,107.6,gap,0
+      west,72.7,107.6,gap,0
+      north,113.6,131.3,gap,0
+      east,137.3,173.4,gap,0
+      west,137.3,173.4,gap,0
+      north,179.4,190.8,gap,0
+      east,196.8,248.7,gap,0
+      west,196.8,248.7,gap,0
+      north,254.7,263.7,gap,0
+      east,269.7,287.1,gap,0
+      west,269.7,287.1,gap,0
+      north,293.1,309.1,gap,0
+      east,315.1,343.0,gap,0
+      west,315.1,343.0,gap,0
+      north,349.0,358.0,gap,0
+      east,364.0,383.9,gap,0
+      west,364.0,383.9,gap,0
+
+      """)
+}
+
+test "a queue_gap that's out of range is refused" {
+  file = changed(example, [set("approaches.north.queue_gap", 0.9)])
+  expect greenend("compare j.json --duration 60s", file)
+    == refusal("j.json: approaches: north: queue_gap: must be 1 to 10")
 }

@@ -76,6 +76,52 @@ test "a comparison" {
     """)
 }
 
+test "rows that tie keep the file's order, and each has a star" {
+  file = changed(example, [
+    set("approaches.east.per_hour", 0),
+    set("approaches.west.per_hour", 0),
+    set("approaches.north.per_hour", 0),
+    without("placements.pair"),
+    set("extensions", "[4, 1.5]"),
+  ])
+  expect greenend("compare j.json --duration 700s", file) == printed("""
+    Every run meets the same 0 vehicles.
+
+    With all detectors working
+    Placement  Extension (s)  Trapped  Delay (s)  Crossing wait (s)  Max-outs  Unfinished
+    near                 4.0        0          -                0.1         0           0  *
+    near                 1.5        0          -                0.1         0           0  *
+    far                  4.0        0          -                0.1         0           0  *
+    far                  1.5        0          -                0.1         0           0  *
+
+    * No other row is better on trapped drivers or on delay without being worse on the other.
+
+    With a failed detector on one movement: trapped / delay (s) / unfinished
+    Placement  Extension (s)            east            west           north            walk
+    near                 4.0  0 /    - /   0  0 /    - /   0  0 /    - /   0  0 /    - /   0
+    near                 1.5  0 /    - /   0  0 /    - /   0  0 /    - /   0  0 /    - /   0
+    far                  4.0  0 /    - /   0  0 /    - /   0  0 /    - /   0  0 /    - /   0
+    far                  1.5  0 /    - /   0  0 /    - /   0  0 /    - /   0  0 /    - /   0
+
+    """)
+}
+
+test "in CSV, a name that a spreadsheet could take for a formula gets a ' in front" {
+  file = changed(example, [
+    set("placements", `{"-40 m": {"east": [40], "west": [40], "north": [25]}}`),
+    set("extensions", "[2.5]"),
+  ])
+  expect greenend("compare j.json --duration 600s --seed 3 --csv", file) == printed("""
+    placement,extension,failed,vehicles,trapped,delay,crossing_wait,max_outs,unfinished
+    "'-40 m","2.5","","159","1","8.3","9.8","0","11"
+    "'-40 m","2.5","east","159","0","10.6","31.5","1","8"
+    "'-40 m","2.5","west","159","0","10.6","31.5","1","8"
+    "'-40 m","2.5","north","159","0","15.3","34.4","0","8"
+    "'-40 m","2.5","walk","159","1","10.6","23.1","0","8"
+
+    """)
+}
+
 test "a comparison shows the vehicles that an overloaded road leaves unfinished" {
   file = changed(example, [
     set("approaches.north.per_hour", 700),
