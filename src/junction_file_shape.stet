@@ -58,3 +58,10 @@ data File {
 }
 
 File is Json
+
+// The approaches come first, and then the crossings.
+fn File.movement_names(self) -> List<Text> {
+  claim @has_names(result)
+
+  @approaches.map(entry => Text(entry.name)) + @crossings.map(entry => Text(entry.name))
+}

@@ -1,5 +1,5 @@
 // What it means for a junction to be the one that its file describes. Nothing here ever runs. It
-// has its own numbers and formulas, so that a slip in the code's can't change them too.
+// has its own numbers, so that a slip in the code's can't change them too.
 part of junction_file
 
 spec fn are_distinct(names: [Text]) -> Bool {
