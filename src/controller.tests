@@ -3,6 +3,7 @@ import ./sample_files { changed, example, set }
 import ./sample_plans {
   east, footpath, north, road, t_junction, t_junction_with, walk, west, with_stages,
 }
+import ./sample_times { Brief, QueueGap, RedYellow, Tenths }
 import ./signals { Green }
 
 const pulse = Reading { has_pulse: true }
@@ -61,11 +62,12 @@ test "each pulse extends the green, and one that comes too late is a request" {
 }
 
 type LongExtension = Seconds where 0 <= it <= 30
+type Lead = Seconds where 0.1 <= it <= 11  // How long before a green something happens.
 
 // East's minimum is over at 7 s, and north's green begins 6 s after the flashing that follows.
 test "a pulse that comes before a green extends it for what's left of its time" (
   extension: LongExtension,
-  before_green: Headway,
+  before_green: Lead,
 ) {
   pulse_time = 17 - before_green
   var controller = Controller.new(t_junction(), extension)
@@ -119,7 +121,6 @@ test "the loop at the stop line asks for green, and holds it only until the queu
     == ["east 2.0-20.1 gap", "north 26.1-64.0 end_of_run"]
 }
 
-type QueueGap = Seconds where 1 <= it <= 10
 type Headway = Seconds where 0.1 <= it <= 11
 type BeforeGreen = Seconds where 0.1 <= it <= 2
 type Headways = List<Headway> where it.size <= 6
@@ -168,17 +169,17 @@ test "a gap during red and yellow doesn't count" {
   expect greens([straggler, queue, pulse_at(north, 1)], 23, plan)[0] == "east 10.0-26.0 gap"
 }
 
-type RedYellow = Seconds where 0 <= it <= 30
+type MinGreen = Seconds where 0.1 <= it <= 11
 type Moments = List<RedYellow> where it.size <= 4
 
 // The example's drivers take up to 1.6 s to react, and a second more to get over the line.
 test "whatever a loop saw earlier, a vehicle that's waiting on it gets time to move off" (
   red_yellow: RedYellow,
-  min_green: Headway,
+  min_green: MinGreen,
   flashing: Brief,
   queue_gap: QueueGap,
   stragglers: Moments,
-  waited: Headway,
+  waited: Lead,
 ) {
   source = changed(example, [
     set("approaches.north.min_green", min_green),
@@ -378,7 +379,6 @@ test "a call_delay that ends at the very moment that a shared green would can st
   expect greens(spells, 15, with_call_delay(delay, staged))[0] == green
 }
 
-type Tenths = Int where 1 <= it <= 300
 data Period { readings: [Reading; 4], length: Tenths }
 
 // A stage's turn is at most 4 s of the last one's flashing, 9 s of clearance and 20 s of green, and
@@ -449,7 +449,6 @@ data Times {
   queue_gap: QueueGap,
 }
 
-type Brief = Seconds where 0 <= it <= 6
 type AnyTimes = List<Times> where 2 <= it.size <= 7
 type Periods = List<(List<Reading>, Tenths)> where it.size <= 8
 

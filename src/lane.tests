@@ -2,6 +2,7 @@ import ./controller { Controller }
 import ./driver { Spread }
 import ./junction { Junction }
 import ./junction_file
+import ./sample_times { Brief, QueueGap, RedYellow, Tenths }
 
 const steady = Driver { cruising_speed: 20.0, reaction: 1.0, braking: 2.5, heeds_flashing: false }
 
@@ -202,8 +203,6 @@ test "the same drivers come at the same moments, however long the backlog gets" 
   expect jammed.drivers.size > 100 and jammed.drivers == free.drivers[..jammed.drivers.size]
 }
 
-type Tenths = Int where 1 <= it <= 200
-
 test "everyone in a long queue is delayed, on the road or not" {
   var lane = Lane.new(Road { ..main_road, per_hour: 3600.0, length: 2050.0 }, [], random.new(1))
   _ = lane.show(:red, 0, 1200)
@@ -275,7 +274,6 @@ fn Lane.numbers_where(self, is_wanted: fn(Vehicle) -> Bool) -> Set<Int> {
   numbers
 }
 
-type Brief = Seconds where 0 <= it <= 5
 type Width = Int where 0 <= it <= 100
 
 // This judges by what the vehicles go on to do, whatever is ahead of them.
@@ -351,8 +349,6 @@ test "whoever is first in a queue moves off one reaction into a green, however m
 
 type ShortTime = Seconds where 0.1 <= it <= 7
 type ReactionTime = Seconds where 0.2 <= it <= 5
-type QueueGap = Seconds where 1 <= it <= 10
-type RedYellow = Seconds where 0 <= it <= 60
 type CallDelay = Seconds where 0 <= it <= 120
 type Kmh = Int where 5 <= it <= 200
 type Braking = Int where 1 <= it <= 10

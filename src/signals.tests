@@ -1,4 +1,5 @@
 import ./sample_plans { east, north, t_junction, walk, west }
+import ./sample_times { Tenths }
 
 fn Signals.run_until(edit self, moment: Seconds) {
   while @now < moment { @advance() }
@@ -55,7 +56,6 @@ test "a movement can't start again until it's back at red" {
 }
 
 type Movement = Int where 0 <= it < 4
-type Tenths = Int where 1 <= it <= 100
 type Order = start(Movement) | end(Movement) | wait(Tenths)
 
 // This looks only at the lamps, as someone at the junction would.
