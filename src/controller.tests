@@ -4,6 +4,7 @@ import ./sample_plans {
   east, footpath, north, road, t_junction, t_junction_with, walk, west, with_stages,
 }
 import ./sample_times { Brief, QueueGap, RedYellow, Tenths }
+import ./seconds { tick }
 import ./signals { Green }
 
 const pulse = Reading { has_pulse: true }
@@ -15,6 +16,10 @@ data Spell { movement: Size, reading: Reading, from: Seconds, to: Seconds }
 
 fn pulse_at(movement: Size, at: Seconds) -> Spell {
   Spell { movement, reading: pulse, from: at, to: at }
+}
+
+fn lasting(movement: Size, reading: Reading) -> Spell {
+  Spell { movement, reading, from: 0, to: 200 }
 }
 
 // Runs the T junction with an extension of 3 s, and describes its greens. Each ends 4 s after the
@@ -86,13 +91,13 @@ test "a pulse that comes before a green extends it for what's left of its time" 
 }
 
 test "the maximum is counted from the rival's request" {
-  stream = Spell { movement: east, reading: pulse, from: 0, to: 200 }
+  stream = lasting(east, pulse)
   expect greens([stream, pulse_at(north, 100)], 130)[0] == "east 2.0-124.0 max_green"
 }
 
 test "a later request doesn't put off the maximum, whichever movement it's from" {
   (first, second) = each((north, walk), (walk, north), (north, north))
-  stream = Spell { movement: east, reading: pulse, from: 0, to: 200 }
+  stream = lasting(east, pulse)
   expect greens([stream, pulse_at(first, 10), pulse_at(second, 25)], 60)[0]
     == "east 2.0-34.0 max_green"
 }
@@ -206,8 +211,8 @@ test "a crossing gets its fixed time, and only when it's asked for" {
 }
 
 test "a failed detector brings its approach back every cycle, for its maximum" {
-  broken = Spell { movement: north, reading: fault, from: 0, to: 200 }
-  stream = Spell { movement: east, reading: occupied, from: 0, to: 200 }
+  broken = lasting(north, fault)
+  stream = lasting(east, occupied)
   expect greens([broken, stream], 130).filter(green => green.starts_with("north")) == [
     "north 2.0-26.0 detector_fault",
     "north 62.0-86.0 detector_fault",
@@ -247,13 +252,9 @@ fn with_shared_east() -> Plan {
   with_stages(plan, [[east, west], [east, walk], [north]])
 }
 
-fn lasting(movement: Size, reading: Reading) -> Spell {
-  Spell { movement, reading, from: 0, to: 200 }
-}
-
 test "a green that the next stage has too goes on as one, past its maximum, and holds nothing up" {
-  busy = lasting(east, each(pulse, occupied, fault))
-  expect greens([busy, pulse_at(west, 0), pulse_at(walk, 1)], 60, with_shared_east())
+  held = lasting(east, each(pulse, occupied, fault))
+  expect greens([held, pulse_at(west, 0), pulse_at(walk, 1)], 60, with_shared_east())
     == ["east 2.0-64.0 end_of_run", "west 2.0-11.0 gap", "walk 19.0-29.0 walk_time"]
 }
 
@@ -379,31 +380,66 @@ test "a call_delay that ends at the very moment that a shared green would can st
   expect greens(spells, 15, with_call_delay(delay, staged))[0] == green
 }
 
-data Period { readings: [Reading; 4], length: Tenths }
+// The movements' readings, and how long they last. A movement that has none gets pulses.
+type Period = (List<Reading>, Tenths)
+type Periods = List<Period> where it.size <= 8
+
+// Returns the readings for each tick. The periods are repeated until they've lasted long enough.
+fn ticks_in(periods: [Period], size: Size, at_least: Seconds = tick) -> List<List<Reading>> {
+  var ticks = List<List<Reading>>()
+  while ticks.size < at_least.units {
+    for (given, tenths) in periods {
+      ticks.grow_by(tenths, List.filled_by(size, movement => given.get(movement) else pulse))
+    }
+  }
+
+  ticks
+}
+
+const busy: Period = ([], 1)
+
+fn quiet(size: Size, tenths: Tenths) -> Period { (List.filled(size, Reading {}), tenths) }
+
+// The same, for readings that go from busy to quiet and back.
+fn ticks_of(periods: Periods, size: Size, at_least: Seconds = 200) -> List<List<Reading>> {
+  ticks_in(periods + [busy, quiet(size, 100)], size, at_least)
+}
+
+fn with_fault(take ticks: List<List<Reading>>, failed: Size) -> List<List<Reading>> {
+  for edit readings in ticks { readings[failed] = fault }
+  ticks
+}
+
+// This looks at the lamps, and times each wait from the first pulse or fault.
+fn expect_greens_within(limit: Seconds, plan: Plan, ticks: [List<Reading>]) {
+  var controller = Controller.new(plan, 3)
+  var asked_at: List<Seconds?> = List.filled(plan.size(), none)
+  for readings in ticks {
+    controller.decide(readings)
+    for movement, reading in readings {
+      if controller.signals.aspect(movement) is :red_yellow | :green {
+        asked_at[movement] = none
+      } else if asked_at[movement] is some(at) {
+        expect controller.signals.now - at <= limit
+      } else if reading.has_pulse or reading.has_fault {
+        asked_at[movement] = controller.signals.now
+      }
+    }
+
+    controller.advance()
+  }
+}
 
 // A stage's turn is at most 4 s of the last one's flashing, 9 s of clearance and 20 s of green, and
 // a request may have just missed its own stage's turn. This is worked out from the plan alone.
 const longest_wait: Seconds = 2 * 33 + 4 + 9
 
-test "whatever the detectors say, everyone who asks gets a green in time" (periods: List<Period>) {
-  var controller = Controller.new(t_junction(), 3), asked_at: [Seconds?; 4] = [none; 4]
-  quiet = Period { readings: [Reading {}; 4], length: 300 }
-  for period in periods + [quiet, quiet, quiet] {
-    for _ in 0..period.length {
-      controller.decide(period.readings)
-      controller.advance()
-      now = controller.signals.now
-      for movement, reading in period.readings {
-        if controller.signals.aspect(movement) is :red_yellow | :green {
-          asked_at[movement] = none
-        } else if asked_at[movement] is some(at) {
-          expect now - at <= longest_wait
-        } else if reading.has_pulse or reading.has_fault {
-          asked_at[movement] = now
-        }
-      }
-    }
-  }
+test "whatever the detectors say, everyone who asks gets a green in time" (
+  drawn: List<([Reading; 4], Tenths)>,
+) {
+  var periods: List<Period> = drawn.map(((readings, tenths)) => (copy readings[..], tenths))
+  periods.grow_by(3, quiet(4, 300))
+  expect_greens_within(longest_wait, t_junction(), ticks_in(periods, 4))
 }
 
 type Movement = Int where 0 <= it < 4
@@ -450,7 +486,6 @@ data Times {
 }
 
 type AnyTimes = List<Times> where 2 <= it.size <= 7
-type Periods = List<(List<Reading>, Tenths)> where it.size <= 8
 
 fn Times.timing(self) -> Timing {
   min_green = Seconds.units(@min_green)
@@ -507,17 +542,11 @@ test "with any times, a failed detector's lamp is green again within a turn of e
   limit = turn_of_each_stage(plan)
   failed = Int(failed_at) % times.size
   var controller = Controller.new(plan, 3), last_green: Seconds = 0
-  while controller.signals.now < 2 * limit {
-    for (given, tenths) in periods + [([], 1)] {
-      var readings = List.filled_by(times.size, movement => given.get(movement) else pulse)
-      readings[failed] = fault
-      for _ in 0..tenths {
-        controller.decide(readings)
-        if controller.signals.aspect(failed) == :green { last_green = controller.signals.now }
-        expect controller.signals.now - last_green <= limit
-        controller.advance()
-      }
-    }
+  for readings in with_fault(ticks_in(periods + [busy], times.size, 2 * limit), failed) {
+    controller.decide(readings)
+    if controller.signals.aspect(failed) == :green { last_green = controller.signals.now }
+    expect controller.signals.now - last_green <= limit
+    controller.advance()
   }
 }
 
@@ -529,14 +558,9 @@ test "with any times, only its maximum ends an approach's green ahead of the res
 ) {
   plan = any_plan(times, conflicts)
   var controller = Controller.new(plan, 3)
-  while controller.signals.now < 200 {
-    for (given, tenths) in periods + [([], 1), (List.filled(times.size, Reading {}), 100)] {
-      readings = List.filled_by(times.size, movement => given.get(movement) else pulse)
-      for _ in 0..tenths {
-        controller.decide(readings)
-        controller.advance()
-      }
-    }
+  for readings in ticks_of(periods, times.size) {
+    controller.decide(readings)
+    controller.advance()
   }
 
   stages = plan.stages()
@@ -579,18 +603,6 @@ fn with_any_stages(plan: Plan, wishes: Wishes) -> Plan {
   with_stages(plan, stages)
 }
 
-// Returns readings for each tick of at least 200 s, which go from busy to quiet and back.
-fn ticks_of(periods: Periods, size: Size) -> List<List<Reading>> {
-  var ticks = List<List<Reading>>()
-  while ticks.size < 2000 {
-    for (given, tenths) in periods + [([], 1), (List.filled(size, Reading {}), 100)] {
-      ticks.grow_by(tenths, List.filled_by(size, movement => given.get(movement) else pulse))
-    }
-  }
-
-  ticks
-}
-
 // This looks at the lamps, from an approach's green until a turn that doesn't have it.
 test "under any stages, an approach doesn't flash between two turns that both have it" (
   times: AnyTimes,
@@ -624,26 +636,8 @@ test "under any stages, everyone who asks is granted a green within a turn of ea
 ) {
   plan = with_any_stages(any_plan(times, conflicts), wishes)
   limit = turn_of_each_stage(plan)
-  var ticks = ticks_of(periods, times.size)
-  for edit readings in ticks { readings[Int(failed_at) % times.size] = fault }
-
-  var controller = Controller.new(plan, 3), asked_at: List<Seconds?> = List.filled(times.size, none)
-  while controller.signals.now < 2 * limit {
-    for readings in ticks {
-      controller.decide(readings)
-      for movement, reading in readings {
-        if controller.signals.aspect(movement) is :red_yellow | :green {
-          asked_at[movement] = none
-        } else if asked_at[movement] is some(at) {
-          expect controller.signals.now - at <= limit
-        } else if reading.has_pulse or reading.has_fault {
-          asked_at[movement] = controller.signals.now
-        }
-      }
-
-      controller.advance()
-    }
-  }
+  ticks = ticks_of(periods, times.size, at_least: 200 + 2 * limit)
+  expect_greens_within(limit, plan, with_fault(ticks, Int(failed_at) % times.size))
 }
 
 type CallDelays = List<Brief?> where it.size <= 7
