@@ -1,8 +1,5 @@
-import ./controller { Controller }
 import ./driver { Spread }
-import ./junction { Junction }
-import ./junction_file
-import ./sample_times { Brief, QueueGap, RedYellow, Tenths }
+import ./sample_times { Brief, Tenths }
 
 const steady = Driver { cruising_speed: 20.0, reaction: 1.0, braking: 2.5, heeds_flashing: false }
 
@@ -347,136 +344,20 @@ test "whoever is first in a queue moves off one reaction into a green, however m
   expect lane.vehicles[0].distance < 0.0
 }
 
-type ShortTime = Seconds where 0.1 <= it <= 7
-type ReactionTime = Seconds where 0.2 <= it <= 5
-type CallDelay = Seconds where 0 <= it <= 120
-type Kmh = Int where 5 <= it <= 200
-type Braking = Int where 1 <= it <= 10
-type PerHour = Int where 300 <= it <= 3600
-
-// The numbers of a junction with one approach, and a crossing that's always asked for.
-data Busy {
-  per_hour: PerHour,
-  speeds: [Kmh; 2],
-  reactions: [ReactionTime; 2],
-  brakings: [Braking; 2],
-  greens: [ShortTime; 2],
-  flashing: Brief,
-  yellow: ShortTime,
-  red_yellow: RedYellow,
-  queue_gap: QueueGap,
-  walk: ShortTime,
-  is_shared: Bool = false,
-  call_delay: CallDelay? = none,
+// whole_junction.tests can't see a lane's vehicles, so it asks these.
+pub fn numbers_standing_at_line(lane: Lane) -> Set<Int> {
+  lane.numbers_where(vehicle => vehicle.speed == 0.0 and 0.0 <= vehicle.distance < 0.5)
 }
 
-fn range<T: Ordered + Shown + Copy>(ends: [T; 2]) -> Text {
-  "\{\"low\": {min(ends[0], ends[1])}, \"high\": {max(ends[0], ends[1])}}"
-}
-
-fn Busy.file(self) -> Text {
-  stages = if @is_shared { `"stages": [["road"], ["walk"], ["road"]],` } else { "" }
-  call_delay = if @call_delay is some(delay) { "\"call_delay\": {delay}," } else { "" }
-  """
-    \{
-      "approaches": [\{
-        "name": "road", "per_hour": {@per_hour}, "speed_kmh": {range(@speeds)},
-        "junction_width_m": 10, "yellow": {@yellow}, "queue_gap": {@queue_gap}, {call_delay}
-        "min_green": {min(@greens[0], @greens[1])}, "max_green": {max(@greens[0], @greens[1])}
-      }],
-      "crossings": [\{"name": "walk", "green": {@walk}}],
-      "clearances": \{"road": \{"walk": {@yellow}}, "walk": \{"road": 0}},
-      {stages}
-      "placements": \{"none": \{}},
-      "extensions": [0],
-      "drivers": \{"reaction": {range(@reactions)}, "braking": {range(@brakings)}},
-      "flashing_green": {@flashing},
-      "red_yellow": {@red_yellow}
-    }
-    """
-}
-
-// Runs the approach under the real controller for 10 minutes. For each green that finds a vehicle
-// standing at the line, it says whether that vehicle was over by the yellow.
-fn got_over(junction: Junction, has_fault: Bool, seed: u8) -> List<Bool> {
-  :vehicles(road) = junction.movements[0].traffic else panic("that's the approach")
-  var lane = Lane.new(road, [], random.new(seed)), controller = Controller.new(junction.plan, 0)
-  var reading = Reading {}, standing = Set<Int>(), outcomes = List<Bool>()
-  while controller.signals.now < 600 {
-    controller.decide([Reading { ..reading, has_fault }, Reading { has_pulse: true }])
-    aspect = controller.signals.aspect(0)
-    if aspect == :green and lane.aspect != :green {
-      standing =
-        lane.numbers_where(vehicle => vehicle.speed == 0.0 and 0.0 <= vehicle.distance < 0.5)
-    } else if aspect == :yellow and lane.aspect != :yellow and not standing.is_empty() {
-      outcomes.push(not standing.has_any(lane.numbers_where(vehicle => vehicle.distance >= 0.0)))
-    }
-
-    reading = lane.step(aspect, controller.signals.now)
-    controller.advance()
-  }
-
-  outcomes
-}
-
-test "in any file that's accepted, whoever stands at the line gets over it in the next green" (
-  busy: Busy,
-  has_fault: Bool,
-  seed: u8,
-) {
-  junction = junction_file.parse(busy.file()) catch e {
-    expect e.message.contains("max_green")
-    return
-  }
-
-  expect not got_over(junction, has_fault, seed).has(false)
-}
-
-// The straggler is still on the loop as red and yellow begins, and then leaves it empty for 2 s.
-test "a vehicle that comes to the line behind a straggler gets over it in the next green" {
-  busy = Busy {
-    per_hour: 300,
-    speeds: [5, 15],
-    reactions: [0.2, 0.6],
-    brakings: [1, 1],
-    greens: [0.1, 3],
-    flashing: 0,
-    yellow: 0.1,
-    red_yellow: 12,
-    queue_gap: 2,
-    walk: 0.2,
-  }
-
-  outcomes = got_over(junction_file.parse(busy.file()), false, 0)
-  expect outcomes.size > 15 and not outcomes.has(false)
+pub fn numbers_before_line(lane: Lane) -> Set<Int> {
+  lane.numbers_where(vehicle => vehicle.distance >= 0.0)
 }
 
 // Says whether the first vehicle before the stop line has stopped for the signal.
-fn Lane.is_first_standing(self) -> Bool {
-  for vehicle in @vehicles {
+pub fn is_first_standing(lane: Lane) -> Bool {
+  for vehicle in lane.vehicles {
     if vehicle.distance >= 0.0 { return vehicle.speed == 0.0 and vehicle.is_stopping }
   }
 
   false
-}
-
-// This goes by the vehicles, and not by what the loop makes of them.
-test "a vehicle that has stood first at a red for the call_delay has a request" (
-  busy: Busy,
-  call_delay: CallDelay,
-  seed: u8,
-) {
-  junction = junction_file.parse(Busy { ..busy, call_delay, greens: [busy.greens[0], 7] }.file())
-  :vehicles(road) = junction.movements[0].traffic else panic("that's the approach")
-  var lane = Lane.new(road, [], random.new(seed)), controller = Controller.new(junction.plan, 0)
-  var reading = Reading {}, ticks_stood = 0
-  while controller.signals.now < 900 {
-    controller.decide([reading, Reading { has_pulse: true }])
-    aspect = controller.signals.aspect(0)
-    ticks_stood = if lane.is_first_standing() and aspect == :red { ticks_stood + 1 } else { 0 }
-    expect ticks_stood <= call_delay.units or controller.is_requested(0)
-
-    reading = lane.step(aspect, controller.signals.now)
-    controller.advance()
-  }
 }
