@@ -6,16 +6,10 @@
 part controller_spec, controller_deadlines
 
 import ./plan { Kind, Plan, Stages, Timing, are_workable }
+import ./reading { Reading }
 import ./seconds { Interval, Seconds }
 import ./signals { Reason, Signals }
 import ./waits
-
-// What one movement's detectors report during one tick.
-pub data Reading {
-  has_pulse: Bool = false,    // A vehicle passed an advance detector, or the button was pressed.
-  is_occupied: Bool = false,  // A vehicle is over the loop at the stop line.
-  has_fault: Bool = false,
-}
 
 // What the controller remembers about one movement.
 data Demand {

@@ -1,6 +1,6 @@
 // One pedestrian crossing, whose people press the button and wait for a steady green.
 import random
-import ./controller { Reading }
+import ./reading { Reading }
 import ./seconds { Seconds, tick, to_float }
 import ./signals { Aspect }
 import ./traffic { Ticks, arrivals }

@@ -1,10 +1,10 @@
 // One approach, as a single lane of vehicles that follow each other over its detectors.
 import random
-import ./controller { Reading }
 import ./driver {
   Deadlines, Driver, Outlook, Population, acceleration, has_no_good_choice, has_room_to_stop,
   vehicle_length,
 }
+import ./reading { Reading }
 import ./seconds { Seconds, tick, to_float }
 import ./signals { Aspect }
 import ./traffic { Ticks, arrivals, driver_at }

@@ -1,10 +1,11 @@
 // One run: the traffic and the controller take turns, a tick at a time.
 import random
-import ./controller { Controller, Reading, wait_for_green }
+import ./controller { Controller, wait_for_green }
 import ./crossing { Crossing }
 import ./junction { Junction, Placement, Traffic }
 import ./lane { Lane, arrival_seed }
 import ./plan { Kind }
+import ./reading { Reading }
 import ./seconds { Interval, Seconds, to_float }
 import ./signals { Aspect, Reason, Signals }
 import ./traffic { arrivals }

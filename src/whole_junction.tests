@@ -1,9 +1,10 @@
 // Rules that take a junction's file, the controller and a lane together.
 import random
-import ./controller { Controller, Reading }
+import ./controller { Controller }
 import ./junction { Junction }
 import ./junction_file
 import ./lane { Lane, is_first_standing, numbers_before_line, numbers_standing_at_line }
+import ./reading { Reading }
 import ./sample_times { Brief, QueueGap, RedYellow }
 import ./seconds { Seconds }
 import ./signals { Aspect }
