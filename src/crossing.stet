@@ -1,13 +1,9 @@
 // One pedestrian crossing, whose people press the button and wait for a steady green.
 import random
 import ./reading { Reading }
-import ./seconds { Seconds, tick, to_float }
+import ./seconds { Seconds, tick }
 import ./signals { Aspect }
-import ./traffic { Ticks, arrivals }
-
-// People come at random, and also at each of the listed moments.
-pub data Footpath { per_hour: F64, requests_at: List<Seconds> }
-  where requests_at.is_sorted(), requests_at.all(at => at >= 0)
+import ./traffic { Footpath, Ticks, arrivals, draw_arrival }
 
 pub type Crossing {
   pub readonly footpath: Footpath,
@@ -31,10 +27,6 @@ pub type Crossing {
     identical(@footpath, old @footpath) and identical(@seed, old @seed)
   }
 
-pub spec fn Footpath.arrivals_in(self, seed: random.Rng, ticks: Int) -> Int {
-  arrivals(seed, @per_hour, ticks).count + @requests_at.count(at => at.units < ticks)
-}
-
 pub fn Crossing.new(take footpath: Footpath, take rng: random.Rng) -> Crossing {
   claim identical(result.footpath, old footpath)
   claim identical(result.seed, old rng) and result.ticks.count == 0
@@ -52,7 +44,7 @@ pub fn Crossing.step(edit self, aspect: Aspect, now: Seconds) -> Reading {
   claim result.has_pulse == (@waiting > 0)
 
   @ticks = proof_only(Ticks { count: @ticks.count + 1 })
-  var newcomers = if @rng.chance(@footpath.per_hour / 3600.0 * to_float(tick)) { 1 } else { 0 }
+  var newcomers = if draw_arrival(edit @rng, @footpath.per_hour) { 1 } else { 0 }
   while @footpath.requests_at.get(@next_request) is some(at) and at <= now {
     @next_request += 1
     newcomers += 1

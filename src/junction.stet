@@ -1,10 +1,8 @@
 // A junction, and the detector placements and extension times that are to be tried on it.
-import ./crossing { Footpath }
-import ./lane { Road }
 import ./plan { Plan }
 import ./seconds { Interval }
+import ./traffic { Traffic }
 
-pub type Traffic = vehicles(Road) | pedestrians(Footpath)
 pub data Movement { name: Text, traffic: Traffic }
 
 // `detectors` has each movement's advance detectors, in meters before the stop line.

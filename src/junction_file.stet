@@ -3,12 +3,11 @@
 part junction_file_shape, junction_file_checks, junction_file_building, junction_file_spec
 
 import json { Json }
-import ./crossing { Footpath }
 import ./driver { Deadlines, Population, Spread }
 import ./junction { Junction, Movement, Placement }
-import ./lane { Road }
 import ./plan { Plan, Timing }
 import ./seconds { Interval, Seconds, to_float }
+import ./traffic { Footpath, Road }
 
 pub data Invalid { message: Text }
 

@@ -1,13 +1,12 @@
 // One approach, as a single lane of vehicles that follow each other over its detectors.
 import random
 import ./driver {
-  Deadlines, Driver, Outlook, Population, acceleration, has_no_good_choice, has_room_to_stop,
-  vehicle_length,
+  Deadlines, Driver, Outlook, acceleration, has_no_good_choice, has_room_to_stop, vehicle_length,
 }
 import ./reading { Reading }
 import ./seconds { Seconds, tick, to_float }
 import ./signals { Aspect }
-import ./traffic { Ticks, arrivals, driver_at }
+import ./traffic { Road, Ticks, arrivals, draw_arrival, driver_at }
 
 const step_time = to_float(tick)
 const queue_spacing = vehicle_length + 2.0
@@ -19,14 +18,6 @@ const run_out = 150.0
 
 // Anything slower is a standstill. Without it, a vehicle would creep toward the line forever.
 const crawl = 0.05
-
-pub data Road {
-  length: F64,  // How far before the stop line vehicles appear. Anyone can stop in this.
-  per_hour: F64,
-  drivers: Population,
-  flashing: F64,
-  deadlines: Deadlines,
-}
 
 data Vehicle {
   driver: Driver,
@@ -205,7 +196,7 @@ fn distances_after(vehicles: Deque<Vehicle>, time: F64) -> List<F64> {
 
 fn Lane.admit(edit self) {
   @ticks = proof_only(Ticks { count: @ticks.count + 1 })
-  if @arrival_rng.chance(@road.per_hour / 3600.0 * step_time) {
+  if draw_arrival(edit @arrival_rng, @road.per_hour) {
     @arrived += 1
     @backlog += 1
   }

@@ -1,4 +1,4 @@
-import ./driver { Spread }
+import ./driver { Population, Spread }
 import ./sample_times { Brief, Tenths }
 
 const steady = Driver { cruising_speed: 20.0, reaction: 1.0, braking: 2.5, heeds_flashing: false }

@@ -2,13 +2,13 @@
 import random
 import ./controller { Controller, wait_for_green }
 import ./crossing { Crossing }
-import ./junction { Junction, Placement, Traffic }
+import ./junction { Junction, Placement }
 import ./lane { Lane, arrival_seed }
 import ./plan { Kind }
 import ./reading { Reading }
 import ./seconds { Interval, Seconds, to_float }
 import ./signals { Aspect, Reason, Signals }
-import ./traffic { arrivals }
+import ./traffic { Traffic, arrivals }
 
 // What's being tried. The controller treats all of a movement's detectors alike when one fails, so
 // `failed` only names the movement.

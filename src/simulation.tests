@@ -1,9 +1,8 @@
-import ./crossing { Footpath }
 import ./driver { Deadlines, Population, Spread }
 import ./junction { Movement }
-import ./lane { Road }
 import ./plan { Plan, Timing }
 import ./sample_plans { east, north, t_junction, walk, west }
+import ./traffic { Footpath, Road }
 
 // Everyone drives at 20 m/s and needs 100 m to stop, so a yellow of 3 s traps them from 60 m to
 // there.

@@ -1,27 +1,25 @@
-// Who comes, and when, for the claims that every run meets the same traffic. Nothing here knows
-// about signals or detectors, so neither can change what it says.
+// The traffic that comes to a movement. lane.stet and crossing.stet take it from there.
+part traffic_spec
+
 import random
-import ./driver { Driver, Population }
+import ./driver { Deadlines, Driver, Population }
+import ./seconds { Seconds, tick, to_float }
 
-pub spec data Ticks { count: Int }
+pub type Traffic = vehicles(Road) | pedestrians(Footpath)
 
-// How many have come at random, and the generator that decides about the next tick.
-pub spec data Arrivals { count: Int, rng: random.Rng }
-
-pub spec fn arrivals(seed: random.Rng, per_hour: F64, ticks: Int) -> Arrivals {
-  if ticks <= 0 { return Arrivals { count: 0, rng: seed } }
-  before = arrivals(seed, per_hour, ticks - 1)
-  var rng = before.rng
-  has_come = rng.chance(per_hour / 3600.0 * 0.1)
-  Arrivals { count: before.count + if has_come { 1 } else { 0 }, rng }
+pub data Road {
+  length: F64,  // How far before the stop line vehicles appear. Anyone can stop in this.
+  per_hour: F64,
+  drivers: Population,
+  flashing: F64,
+  deadlines: Deadlines,
 }
 
-// A driver, and the generator that decides about the one behind them.
-pub spec data Drawn { driver: Driver, rng: random.Rng }
+// People come at random, and also at each of the listed moments.
+pub data Footpath { per_hour: F64, requests_at: List<Seconds> }
+  where requests_at.is_sorted(), requests_at.all(at => at >= 0)
 
-// The first driver's position is 0.
-pub spec fn driver_at(seed: random.Rng, drivers: Population, position: Int) -> Drawn {
-  var rng = if position <= 0 { seed } else { driver_at(seed, drivers, position - 1).rng }
-  driver = drivers.draw(edit rng)
-  Drawn { driver, rng }
+// Draws whether someone comes at random during one tick.
+pub fn draw_arrival(edit rng: random.Rng, per_hour: F64) -> Bool {
+  rng.chance(per_hour / 3600.0 * to_float(tick))
 }
