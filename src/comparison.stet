@@ -24,30 +24,32 @@ pub data Candidate {
 
 // Returns the candidates with the fewest trapped drivers first, and among those, the least delay.
 pub fn compare(junction: Junction, conditions: Conditions) -> List<Candidate> {
-  var trials = List<Trial>()
-  for placement in junction.placements {
-    for extension in junction.extensions {
-      trials.push(Trial { placement, extension })
-      for movement in 0..junction.movements.size {
-        trials.push(Trial { placement, extension, failed: movement })
-      }
-    }
-  }
+  working = junction.placements.flat_map(placement => {
+    junction.extensions.map(extension => Trial { placement, extension })
+  })
 
+  // All of the runs go in one list, so that every core has work however few candidates there are.
+  // The scores come back in that order, and so are cut into one group for each candidate.
+  movements = junction.movements.size
+  trials = working.flat_map(trial => with_each_failure(trial, movements))
   scores = parallel.map(trials, trial => score(simulate_trial(junction, trial, conditions)))
 
   var candidates = List<Candidate>()
-  for trial_at, trial in trials {
-    if trial.failed is not none { continue }
+  for at, group in scores.chunks(1 + movements).list() {
     candidates.push(Candidate {
-      placement: trial.placement.name,
-      extension: trial.extension,
-      working: scores[trial_at],
-      failed: copy scores[trial_at + 1..][..junction.movements.size],
+      placement: working[at].placement.name,
+      extension: working[at].extension,
+      working: group[0],
+      failed: copy group[1..],
     })
   }
 
   candidates.sorted_by(candidate => candidate.working.costs())
+}
+
+// Returns a candidate's group: the working trial, and then one with a failure on each movement.
+fn with_each_failure(working: Trial, movements: Size) -> List<Trial> {
+  [working] + List.filled_by(movements, movement => Trial { ..working, failed: movement })
 }
 
 fn score(outcome: Outcome) -> Score {
