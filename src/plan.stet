@@ -8,7 +8,9 @@ pub data Timing {
   kind: Kind,
   red_yellow: Interval,
   min_green: Interval,  // Steady green. The flashing comes on top.
-  max_green: Interval,  // The longest that steady green goes on while another stage is waiting.
+  // How long steady green may hold its stage while another is waiting. A green that isn't shared
+  // then ends. A shared one goes on while it stays, or while something else holds the stage.
+  max_green: Interval,
   flashing: Interval,
   yellow: Interval,
   queue_gap: Interval,  // A queue has gone once the loop at the stop line is empty for this long.

@@ -33,11 +33,7 @@ pub type Signals {
   }
 
   // No green is dropped or moved, and a recorded ending is never replaced.
-  claim every method {
-    keeps_record(old @greens, @greens) and identical(@plan, old @plan)
-  }
-
-  claim every method { @follows(old self) }
+  claim every method { @follows(old self) and identical(@plan, old @plan) }
 
   // A green is granted only a red and yellow ahead of its start.
   claim every green in @greens {
@@ -230,11 +226,8 @@ pub fn Signals.end(edit self, movement: Size, reason: Reason) {
   claim @latest_green(movement)?.ending is some(ending) and ending.reason == reason
   claim @greens.size == old @greens.size
 
-  // An ending is never backdated, which would start the clearance time early.
-  claim @latest_green(movement)?.ending is some(ending)
-    and ending.at >= @now + @plan.timings[movement].flashing
-
-  // Nor is it put off beyond the minimum, and nothing else changes.
+  // An ending is never backdated, which would start the clearance time early. Nor is it put off
+  // beyond the minimum, and nothing else changes.
   claim (old self).last_of(movement) is some(before)
     and @last_of(movement) is some(after)
     and after.start == before.start

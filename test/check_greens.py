@@ -22,7 +22,7 @@ for green in greens:
     assert end - start >= shortest[movement] + flashing, f"{green} is shorter than its minimum"
     assert start >= last_end.get(movement, 0), f"{green} overlaps its own last green"
     for other, other_end in last_end.items():
-        clearance = junction["clearances"].get(other, {}).get(movement)
+        clearance = junction["clearances"][other].get(movement)
         assert clearance is None or start >= other_end + clearance, f"{green} is too soon after {other}"
     last_end[movement] = end
 
